@@ -1,0 +1,26 @@
+// The balcony's measurements, in centimeters.
+import ./point { Point }
+
+pub const width = 320.0
+pub const height = 216.0
+pub const pot_count = 6
+
+const soil_level = 22.0
+
+// A shoot may wave this far above the top of the wall.
+const headroom = 28.0
+
+pub type Pot = Int where 0 <= it < pot_count
+
+// Where the vine in a pot comes out of the soil.
+pub fn root_of(pot: Pot) -> Point { Point(35.0 + 50.0 * F64(pot), soil_level) }
+
+// The nearest place at which the end of a support can be fixed.
+pub fn nearest_fixing(point: Point) -> Point {
+  Point(point.x.clamp(6.0, width - 6.0), point.y.clamp(4.0, height - 10.0))
+}
+
+// The nearest place to which a stem can go.
+pub fn keep_inside(point: Point) -> Point {
+  Point(point.x.clamp(0.0, width), point.y.clamp(1.0, height + headroom))
+}
