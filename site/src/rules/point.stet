@@ -9,6 +9,11 @@ pub fn Point.heading(angle: F64) -> Point { Point(angle.sin(), angle.cos()) }
 
 pub fn Point.angle(self) -> F64 { @x.atan2(@y) }
 
+// Unlike `==`, this tells 0.0 from -0.0, so a proof can use either point in place of the other.
+pub fn Point.is_exactly(self, other: Point) -> Bool {
+  @x.bits() == other.x.bits() and @y.bits() == other.y.bits()
+}
+
 pub fn Point.plus(self, other: Point) -> Point { Point(@x + other.x, @y + other.y) }
 
 pub fn Point.minus(self, other: Point) -> Point { Point(@x - other.x, @y - other.y) }

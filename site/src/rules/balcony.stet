@@ -1,0 +1,114 @@
+// The vines and their trellis. Other files can only change a Balcony through these methods, so the
+// claims below hold whatever the code that moves the stems may propose.
+import ./genes { Genes }
+import ./point { Point }
+import ./shadow { Shadow }
+import ./support { Support }
+import ./vine { Hold, Vine }
+import ./wall { Pot }
+
+pub data Seed { pot: Pot, genes: Genes }
+
+pub type Balcony {
+  pub readonly supports: Map<Int, Support> = Map(),
+  pub readonly next_support_id: Int = 0,
+  pub readonly vines: List<Vine> = [],
+}
+  // Every attachment is to a support that's there, that it touches, and that its vine can grip.
+  claim every vine in @vines { vine.has_fair_holds(@supports) }
+  // No stem is ever pulled apart.
+  claim every vine in @vines { vine.is_unbroken() }
+  claim every id, _ in @supports { id < @next_support_id }
+
+pub spec fn Balcony.grew_from(self, earlier: Balcony) -> Bool {
+  @vines.size == earlier.vines.size and every i, vine in @vines { vine.grew_from(earlier.vines[i]) }
+}
+
+// Every seed here was already on the earlier balcony.
+pub spec fn Balcony.has_no_new_seed(self, earlier: Balcony) -> Bool {
+  @grew_from(earlier) and every v, vine in @vines {
+    every j, joint in vine.joints { not joint.has_seed() or earlier.has_seed_at(v, j) }
+  }
+}
+
+// Every seed here was already on the earlier balcony, or else its flower is in sunlight.
+pub spec fn Balcony.set_seed_only_in_sun(self, earlier: Balcony, shadow: Shadow) -> Bool {
+  @grew_from(earlier) and every v, vine in @vines {
+    every j, joint in vine.joints {
+      not joint.has_seed() or earlier.has_seed_at(v, j) or shadow.is_sunlit(joint.at)
+    }
+  }
+}
+
+spec fn Balcony.has_seed_at(self, v: Int, j: Int) -> Bool {
+  0 <= v < @vines.size and 0 <= j < @vines[v].joints.size and @vines[v].joints[j].has_seed()
+}
+
+pub fn Balcony.new() -> Balcony { Balcony {} }
+
+// Clears away last year's vines. The trellis stays.
+pub fn Balcony.sow(edit self, seeds: [Seed]) {
+  claim identical(@supports, old @supports)
+
+  @vines = seeds.map(seed => Vine(seed.pot, seed.genes))
+}
+
+pub fn Balcony.add(edit self, support: Support) {
+  claim identical(@vines, old @vines)
+
+  @supports[@next_support_id] = support
+  @next_support_id += 1
+}
+
+pub fn Balcony.remove(edit self, id: Int) {
+  claim not @supports.has(id)
+  claim every other: Int {
+    other == id or identical(@supports.get(other), (old @supports).get(other))
+  }
+
+  claim @grew_from(old self)
+
+  // Each joint is where it was, with its flower, and has let go if and only if it held this
+  // support.
+  claim every v, before in old @vines {
+    @vines[v].joints.size == before.joints.size and every j, was in before.joints {
+      now = @vines[v].joints[j]
+      identical(now.at, was.at)
+        and now.flower == was.flower
+        and now.hold == (if was.hold?.support_id == id { none } else { was.hold })
+    }
+  }
+
+  @vines = @vines.map(vine => vine.released_from(id))
+  _ = @supports.swap_remove(id)
+}
+
+pub fn Balcony.bend(edit self, index: Int, pose: [Point]) {
+  claim @has_no_new_seed(old self)
+
+  @vines[index].bend(pose)
+}
+
+pub fn Balcony.extend(edit self, index: Int, to: Point) {
+  claim @has_no_new_seed(old self)
+
+  @vines[index].extend(to)
+}
+
+pub fn Balcony.attach(edit self, index: Int, hold: Hold) {
+  claim @has_no_new_seed(old self)
+
+  @vines[index].attach(hold, @supports)
+}
+
+pub fn Balcony.bloom(edit self, index: Int, joint: Int) {
+  claim @has_no_new_seed(old self)
+
+  @vines[index].bloom(joint)
+}
+
+pub fn Balcony.shine(edit self, shadow: Shadow) {
+  claim @set_seed_only_in_sun(old self, shadow)
+
+  for edit vine in @vines { vine.bask(shadow) }
+}

@@ -1,0 +1,127 @@
+// A vine is a chain of joints, with a segment of stem between each two. The functions here are the
+// only ways in which one changes, and each refuses a change that would break a rule.
+import ./genes { Genes }
+import ./point { Point }
+import ./shadow { Shadow }
+import ./support { Support }
+import ./wall { Pot }
+
+pub const segment_length = 2.0
+
+// A segment may give this much under the weight of a hanging stem, but no more.
+pub const longest_segment = 2.5
+
+// A flower sets its one seed after this many ticks of sunlight.
+pub const ripening_ticks = 150
+
+pub type Sunshine = Int where 0 <= it <= ripening_ticks
+pub type Way = to_head | to_foot
+
+// An attachment, with the way in which the stem went on along the support.
+pub data Hold { support_id: Int, way: Way }
+
+// A joint that has a flower keeps count of the sunlight that it has had.
+pub data Joint { at: Point, hold: Hold? = none, flower: Sunshine? = none }
+
+pub data Vine { pot: Pot, genes: Genes, joints: List<Joint> } where joints.size >= 1
+
+pub fn Joint.holds(self, support_id: Int) -> Bool { @hold?.support_id == support_id }
+
+pub fn Joint.has_seed(self) -> Bool { @flower == ripening_ticks }
+
+// The rule for attaching: the support is there, it's touched, and these genes can grip it.
+pub fn may_hold(genes: Genes, at: Point, hold: Hold, supports: Map<Int, Support>) -> Bool {
+  support = supports.get(hold.support_id) else return false
+  support.touches(at) and genes.can_grip(support)
+}
+
+pub fn Vine.has_fair_holds(self, supports: Map<Int, Support>) -> Bool {
+  @joints.all(joint => match joint.hold {
+    some(hold) => may_hold(@genes, joint.at, hold, supports)
+    none => true
+  })
+}
+
+pub spec fn Vine.is_unbroken(self) -> Bool {
+  every i in 1..@joints.size { are_joined(@joints[i - 1].at, @joints[i].at) }
+}
+
+// It's the same plant, with the same genes and so the same hand, and it has lost no segment.
+pub spec fn Vine.grew_from(self, earlier: Vine) -> Bool {
+  @pot == earlier.pot and @genes == earlier.genes and @joints.size >= earlier.joints.size
+}
+
+fn are_joined(a: Point, b: Point) -> Bool { a.distance_to(b) <= longest_segment }
+
+pub fn Vine.new(pot: Pot, genes: Genes) -> Vine {
+  Vine { pot, genes, joints: [Joint { at: wall.root_of(pot) }] }
+}
+
+pub fn Vine.tip(self) -> Joint { @joints[@joints.size - 1] }
+
+pub fn Vine.length(self) -> F64 { F64(@joints.size - 1) * segment_length }
+
+pub fn Vine.flower_count(self) -> Size { @joints.count(joint => joint.flower is not none) }
+
+pub fn Vine.seed_count(self) -> Size { @joints.count(joint => joint.has_seed()) }
+
+// The index of the last joint that holds something, or else of the root.
+pub fn Vine.anchor(self) -> Int {
+  @joints.find_last_where(joint => joint.hold is not none) else 0
+}
+
+// Whether the joints could move to these places, with the root and every hold staying put.
+pub fn Vine.can_bend(self, pose: [Point]) -> Bool {
+  claim if result {
+    pose.size == @joints.size and every i in 1..pose.size { are_joined(pose[i - 1], pose[i]) }
+  }
+
+  claim if result {
+    every i, joint in @joints { joint.hold is none or identical(pose[i], joint.at) }
+  }
+
+  if pose.size != @joints.size { return false }
+  for i, joint in @joints {
+    is_fixed = i == 0 or joint.hold is not none
+    if is_fixed and not pose[i].is_exactly(joint.at) { return false }
+    if i > 0 and not are_joined(pose[i - 1], pose[i]) { return false }
+  }
+
+  true
+}
+
+pub fn Vine.bend(edit self, pose: [Point]) {
+  if not @can_bend(pose) { return }
+  for i in 0..pose.size { @joints[i].at = pose[i] }
+}
+
+pub fn Vine.extend(edit self, to: Point) {
+  if are_joined(@tip().at, to) { @joints.push(Joint { at: to }) }
+}
+
+pub fn Vine.attach(edit self, hold: Hold, supports: Map<Int, Support>) {
+  edit tip = @joints[@joints.size - 1]
+  if tip.hold is none and may_hold(@genes, tip.at, hold, supports) { tip.hold = hold }
+}
+
+pub fn Vine.released_from(self, support_id: Int) -> Vine {
+  joints = @joints.map(joint => if joint.holds(support_id) {
+    Joint { ..joint, hold: none }
+  } else {
+    joint
+  })
+
+  Vine { ..self, joints }
+}
+
+pub fn Vine.bloom(edit self, index: Int) {
+  if @joints[index].flower is none { @joints[index].flower = 0 }
+}
+
+// Gives one tick of sunshine to each flower that's out of the shadow.
+pub fn Vine.bask(edit self, shadow: Shadow) {
+  for edit joint in @joints {
+    sunshine = joint.flower else continue
+    if sunshine < ripening_ticks and shadow.is_sunlit(joint.at) { joint.flower = sunshine + 1 }
+  }
+}
