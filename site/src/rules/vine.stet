@@ -70,6 +70,8 @@ pub fn Vine.anchor(self) -> Int {
   @joints.find_last_where(joint => joint.hold is not none) else 0
 }
 
+pub fn Vine.free_segments(self) -> Int { @joints.size - 1 - @anchor() }
+
 // Whether the joints could move to these places, with the root and every hold staying put.
 pub fn Vine.can_bend(self, pose: [Point]) -> Bool {
   claim if result {

@@ -1,0 +1,92 @@
+// Which support a tip takes, and the path by which it follows one.
+import math { tau }
+import ./genes { Genes }
+import ./point { Point }
+import ./shoot
+import ./support { Support }
+import ./vine { Hold, Vine, Way, may_hold, segment_length }
+import ./wall
+
+const joints_between_tendrils = 4
+
+// A vine returns to a support that it has climbed only if this much of it lies ahead.
+const worth_climbing_again = 20.0
+
+// A support as its climber sees it, from the end that's behind.
+pub data Track { hold: Hold, start: Point, forward: Point, length: F64, radius: F64 }
+
+pub fn Track.new(support: Support, hold: Hold) -> Track {
+  (start, end) = match hold.way {
+    :to_head => (support.foot, support.head)
+    :to_foot => (support.head, support.foot)
+  }
+
+  forward = Point.heading(end.minus(start).angle())
+  Track { hold, start, forward, length: support.length(), radius: support.material.radius }
+}
+
+pub fn Track.end(self) -> Point { @start.plus(@forward.times(@length)) }
+
+fn Track.along(self, at: Point) -> F64 { at.minus(@start).dot(@forward) }
+
+fn Track.room_after(self, at: Point) -> F64 { @length - @along(at) }
+
+// A twiner winds close around its support, and more tightly if its grip is strong. A vine with
+// tendrils weaves loosely across it.
+fn Track.path_at(self, along: F64, genes: Genes) -> Point {
+  (swing, pitch) = if genes.twines() { (1.1, 22.0 - F64(genes.grip)) } else { (2.8, 24.0) }
+  offset = (@radius + swing) * (along / pitch * tau).sin()
+  @start.plus(@forward.times(along)).plus(@forward.turned_right().times(offset))
+}
+
+pub fn Track.next_joint(self, tip: Point, genes: Genes) -> Point {
+  var along = @along(tip) + 1.0
+  while tip.distance_to(@path_at(along, genes)) < segment_length { along += 0.1 }
+
+  wall.keep_inside(tip.toward(@path_at(along, genes), segment_length))
+}
+
+// The support that a vine is following. It's none if the tip is searching.
+pub fn track_of(vine: Vine, supports: Map<Int, Support>) -> Track? {
+  anchor = vine.joints[vine.anchor()]
+  hold = try anchor.hold
+  track = Track(try supports.get(hold.support_id), hold)
+  free = vine.free_segments()
+  has_room = track.room_after(anchor.at) > F64(free + 1) * segment_length
+  most_free = if vine.genes.twines() { 1 } else { 2 * joints_between_tendrils }
+  if has_room and free <= most_free { track } else { none }
+}
+
+// What the tip would take hold of, where it is now.
+pub fn next_hold(vine: Vine, supports: Map<Int, Support>) -> Hold? {
+  track = track_of(vine, supports) else return best_find(vine, supports)?.hold
+  is_due = vine.genes.twines() or vine.free_segments() >= joints_between_tendrils
+  if is_due { track.hold } else { none }
+}
+
+// Of the supports that a searching tip may hold, this is the one that leads farthest.
+fn best_find(vine: Vine, supports: Map<Int, Support>) -> Track? {
+  tip = vine.tip().at
+  var finds = List<Track>()
+  for support_id, support in supports {
+    if not support.touches(tip) { continue }
+    track = Track(support, Hold { support_id, way: way_along(support, tip) })
+    if may_hold(vine.genes, tip, track.hold, supports) and is_worth_taking(vine, track) {
+      finds.push(track)
+    }
+  }
+
+  finds.max_by(track => track.room_after(tip))
+}
+
+// A vine goes up a steep support, and along a level one toward its farther end.
+fn way_along(support: Support, tip: Point) -> Way {
+  is_head_farther = tip.distance_to(support.head) >= tip.distance_to(support.foot)
+  if support.is_steep() or is_head_farther { :to_head } else { :to_foot }
+}
+
+// Without this, a tip would go on catching the end that it has just grown past.
+fn is_worth_taking(vine: Vine, track: Track) -> Bool {
+  if not vine.joints.any(joint => joint.holds(track.hold.support_id)) { return true }
+  shoot.is_overreaching(vine) and track.room_after(vine.tip().at) >= worth_climbing_again
+}

@@ -1,0 +1,113 @@
+// Works out where a stem's free joints should be one tick from now. This only proposes a pose, and
+// the balcony refuses any that would stretch the stem or move a hold.
+import math { pi }
+import ./point { Point }
+import ./shoot
+import ./vine { Vine, segment_length }
+import ./wall
+
+// How many radians a stem bends at each joint, when it's too long to hold itself up.
+const droop_per_joint = 0.34
+
+// A tip that's following a support keeps still, and any other circles.
+pub fn next_pose(vine: Vine, clock: Int, is_following: Bool) -> List<Point> {
+  var pose = vine.joints.map(joint => joint.at)
+  sag_long_spans(edit pose, vine)
+  if not is_following {
+    droop(edit pose, vine)
+    circle(edit pose, vine, clock)
+  }
+
+  pose
+}
+
+// A stem is stiff for as far as it can reach. Between holds that are farther apart, it's a rope.
+fn sag_long_spans(edit pose: [Point], vine: Vine) {
+  var last_hold = 0
+  for index, joint in vine.joints {
+    if joint.hold is none { continue }
+    if index - last_hold > shoot.longest(vine.genes) { sag(edit pose[last_hold..index + 1]) }
+    last_hold = index
+  }
+}
+
+// Lets a rope belly out a little further, unless it's already taut.
+fn sag(edit rope: [Point]) {
+  last = rope.size - 1
+  fall = falling_step(rope[0], rope[last])
+  var moved = rope.map(point => point)
+  for index in 1..last {
+    share = F64(index) / F64(last)
+    smoothed = rope[index].blend(rope[index - 1].blend(rope[index + 1], 0.5), 0.2)
+    fallen = wall.keep_inside(smoothed.plus(fall.times(share * (1.0 - share))))
+    moved[index] = moved[index - 1].toward(fallen, segment_length)
+  }
+
+  for index in reverse 1..last {
+    moved[index] = moved[index + 1].toward(moved[index], segment_length)
+  }
+
+  if moved[0].distance_to(moved[1]) > vine.longest_segment { return }
+  for index in 1..last { rope[index] = moved[index] }
+}
+
+// A rope falls away from the line between its ends, so even an upright one bows to a side.
+fn falling_step(from: Point, to: Point) -> Point {
+  across = Point.heading(to.minus(from).angle()).turned_right()
+  across.times(if across.y > 0.0 { -1.2 } else { 1.2 }).plus(Point(0.0, -0.4))
+}
+
+// The slack between the last hold and the shoot arches over, hangs down and trails on the floor.
+fn droop(edit pose: [Point], vine: Vine) {
+  anchor = vine.anchor()
+  angles = resting_angles(pose[anchor], shoot.base(vine) - anchor, falling_side(vine))
+  for offset, goal in angles {
+    index = anchor + 1 + offset
+    angle = segment_before(vine, index).angle()
+    eased = angle + (goal - angle) * 0.07 / (1.0 + F64(offset) / 30.0)
+    pose[index] = wall.keep_inside(pose[index - 1].plus(Point.heading(eased).times(segment_length)))
+  }
+}
+
+// This is 1 if the stem leans to the right as it leaves its last hold, and -1 if to the left.
+fn falling_side(vine: Vine) -> F64 {
+  anchor = vine.anchor()
+  from = vine.joints[anchor].at
+  lean = vine.joints[min(anchor + 2, shoot.base(vine))].at.x - from.x
+  away_from_edges(from, if lean < 0.0 { -1.0 } else { 1.0 }, 28.0)
+}
+
+fn away_from_edges(at: Point, side: F64, margin: F64) -> F64 {
+  if at.x < margin { 1.0 } else if at.x > wall.width - margin { -1.0 } else { side }
+}
+
+// The angle of each slack segment once it has come to rest. The last few curl back up.
+fn resting_angles(from: Point, count: Int, first_side: F64) -> List<F64> {
+  var angles = List<F64>(), at = from, side = first_side
+  for index in 0..count {
+    side = away_from_edges(at, side, 8.0)
+    bend = droop_per_joint * F64(min(index + 1, count - index))
+    hanging = pi - 0.36 + 0.2 * (F64(index) * 0.45).sin()
+    above_floor = pi / 2.0 + (at.y - 4.0) * 0.14
+    angle = side * min(bend, min(hanging, above_floor))
+    angles.push(angle)
+    at = at.plus(Point.heading(angle).times(segment_length))
+  }
+
+  angles
+}
+
+fn circle(edit pose: [Point], vine: Vine, clock: Int) {
+  base = shoot.base(vine)
+  count = pose.size - 1 - base
+  for offset in 0..count {
+    index = base + 1 + offset
+    goal = shoot.segment(vine.genes, shoot.phase_at(vine, clock), offset, count)
+    eased = segment_before(vine, index).toward(goal, 0.09)
+    pose[index] = wall.keep_inside(pose[index - 1].plus(eased))
+  }
+}
+
+fn segment_before(vine: Vine, index: Int) -> Point {
+  vine.joints[index].at.minus(vine.joints[index - 1].at)
+}
