@@ -12,6 +12,8 @@ const headroom = 28.0
 
 pub type Pot = Int where 0 <= it < pot_count
 
+pub const pots: List<Pot> = List.filled_by(pot_count, pot => Pot(pot))
+
 // Where the vine in a pot comes out of the soil.
 pub fn root_of(pot: Pot) -> Point { Point(35.0 + 50.0 * F64(pot), soil_level) }
 

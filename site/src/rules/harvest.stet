@@ -1,0 +1,64 @@
+// Chooses next year's seeds. The pots are shared out by how many seeds each vine has set, so it's
+// the trellis that does the selecting.
+import random { Rng }
+import ./balcony { Seed }
+import ./vine { Vine }
+import ./wall { Pot, pot_count }
+
+// How many pots each vine gets. Each pot in turn goes to the vine that would then have the most
+// seeds per pot, which is D'Hondt's way of sharing seats. A tie goes to the one with fewer pots.
+pub fn share_pots(seed_counts: [Size]) -> List<Int> {
+  claim result.size == seed_counts.size
+  claim every i, pots in result { 0 <= pots <= seed_counts[i] }
+  claim result.sum() == min(pot_count, seed_counts.sum())
+
+  var shares = List.filled(seed_counts.size, 0)
+  for _ in 0..pot_count {
+    winner = next_winner(seed_counts, shares) else break
+    shares[winner] += 1
+  }
+
+  shares
+}
+
+fn next_winner(seed_counts: [Size], shares: [Int]) -> Int? {
+  with_seeds_left = List.filled_by(shares.size, i => i).filter(i => shares[i] < seed_counts[i])
+  with_seeds_left.min_by(i => (-F64(seed_counts[i]) / F64(shares[i] + 1), shares[i]))
+}
+
+pub fn pots_won(vines: [Vine]) -> List<Int> { share_pots(vines.map(vine => vine.seed_count())) }
+
+pub spec fn is_child_of(seed: Seed, parent: Vine) -> Bool {
+  parent.seed_count() > 0
+    and seed.genes.family == parent.genes.family
+    and (seed.genes.reach - parent.genes.reach).abs() <= 4
+    and (seed.genes.grip - parent.genes.grip).abs() <= 1
+}
+
+// Every parent's first child is sown before any second one, so it gets its parent's own pot.
+pub fn next_seeds(vines: [Vine], edit rng: Rng) -> List<Seed> {
+  claim every seed in result {
+    any parent in vines { is_child_of(seed, parent) }
+  }
+
+  shares = pots_won(vines)
+  var seeds = List<Seed>()
+  for sibling in 0..pot_count {
+    for i, parent in vines {
+      if sibling >= shares[i] { continue }
+      seed = Seed {
+        pot: nearest_empty_pot(parent.pot, seeds),
+        genes: parent.genes.offspring(edit rng),
+      }
+
+      seeds.push(seed)
+    }
+  }
+
+  seeds.sorted_by(seed => seed.pot)
+}
+
+fn nearest_empty_pot(home: Pot, sown: [Seed]) -> Pot {
+  empty = wall.pots.filter(pot => not sown.any(seed => seed.pot == pot))
+  empty.min_by(pot => (pot - home).abs()) else panic("no more pots are shared out than there are")
+}
