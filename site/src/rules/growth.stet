@@ -9,6 +9,7 @@ import ./support { Material, Support }
 import ./vine { Vine, segment_length }
 import ./wall
 
+const seedling_segments = 10
 const first_flowering_joint = 24
 
 // A flower opens this many joints behind the tip.
@@ -38,6 +39,14 @@ pub fn ticks_per_segment(genes: Genes, activity: Activity) -> Int {
 
 // A long reach has a price too, which is more stem between flowers.
 fn joints_between_flowers(genes: Genes) -> Int { 2 + genes.reach / 8 }
+
+pub fn sprout(edit balcony: Balcony, index: Int) {
+  claim balcony.has_no_new_seed(old balcony) and identical(balcony.supports, old balcony.supports)
+
+  for _ in 0..seedling_segments {
+    balcony.extend(index, balcony.vines[index].tip().at.plus(Point(0.0, 0.5)))
+  }
+}
 
 pub fn advance(edit balcony: Balcony, index: Int, clock: Int, grows: Bool) {
   claim balcony.has_no_new_seed(old balcony)

@@ -2,6 +2,7 @@
 // the trellis that does the selecting.
 import random { Rng }
 import ./balcony { Seed }
+import ./genes { Genes }
 import ./vine { Vine }
 import ./wall { Pot, pot_count }
 
@@ -28,17 +29,17 @@ fn next_winner(seed_counts: [Size], shares: [Int]) -> Int? {
 
 pub fn pots_won(vines: [Vine]) -> List<Int> { share_pots(vines.map(vine => vine.seed_count())) }
 
-pub spec fn is_child_of(seed: Seed, parent: Vine) -> Bool {
+pub spec fn is_child_of(child: Genes, parent: Vine) -> Bool {
   parent.seed_count() > 0
-    and seed.genes.family == parent.genes.family
-    and (seed.genes.reach - parent.genes.reach).abs() <= 4
-    and (seed.genes.grip - parent.genes.grip).abs() <= 1
+    and child.family == parent.genes.family
+    and (child.reach - parent.genes.reach).abs() <= 4
+    and (child.grip - parent.genes.grip).abs() <= 1
 }
 
 // Every parent's first child is sown before any second one, so it gets its parent's own pot.
 pub fn next_seeds(vines: [Vine], edit rng: Rng) -> List<Seed> {
   claim every seed in result {
-    any parent in vines { is_child_of(seed, parent) }
+    any parent in vines { is_child_of(seed.genes, parent) }
   }
 
   shares = pots_won(vines)

@@ -1,0 +1,156 @@
+// The whole game: a balcony, its days and years, and what the gardener may do in them.
+import random
+import ./balcony { Balcony, Seed }
+import ./calendar { Age, ticks_per_day }
+import ./genes { Family, Genes }
+import ./growth
+import ./harvest
+import ./point { Point }
+import ./shadow { Shadow }
+import ./support { Support }
+import ./vine { Vine }
+import ./wall { Pot, pot_count }
+
+pub const supports_per_day = 3
+pub const most_supports = 60
+pub const shortest_support = 12.0
+pub const full_pot = 3 * ticks_per_day
+
+// How many more ticks a pot's water will last.
+pub type Water = Int where 0 <= it <= full_pot
+
+pub type Refusal = season_over | none_left_today | wall_full | too_short
+
+pub data PastVine { genes: Genes, seeds: Size }
+pub data PastYear { vines: List<PastVine> }
+
+pub type Garden {
+  // All of the game's chance follows from this number.
+  pub readonly luck: u32,
+  pub readonly balcony: Balcony,
+  pub readonly shadow: Shadow,
+  pub readonly age: Age = 0,
+  pub readonly water: [Water; pot_count] = [ticks_per_day; pot_count],
+  pub readonly past_years: List<PastYear> = [],
+  // This counts every tick, since tips circle even while the day stands still.
+  pub readonly clock: Size = 0,
+  // The supports that were placed today have this id or a later one.
+  first_id_today: Int,
+}
+
+// One of each family, with a pole and a string to show how it's done.
+pub fn Garden.new(luck: u32) -> Garden {
+  var rng = random.new(luck), balcony = Balcony()
+  balcony.sow(wall.pots.map(pot => Seed { pot, genes: Genes.founder(Family.all[pot], edit rng) }))
+  balcony.add(Support(:pole, Point(145.0, 4.0), Point(140.0, 82.0)))
+  balcony.add(Support(:string, Point(191.0, 24.0), Point(214.0, 88.0)))
+  spring(luck, balcony, Shadow.for_year(1, edit rng), [])
+}
+
+// A season begins with seedlings that have just come up.
+fn spring(
+  luck: u32,
+  take sown: Balcony,
+  take shadow: Shadow,
+  take past_years: List<PastYear>,
+) -> Garden {
+  for index in 0..sown.vines.size { growth.sprout(edit sown, index) }
+
+  Garden { luck, first_id_today: sown.next_support_id, balcony: sown, shadow, past_years }
+}
+
+pub fn Garden.year(self) -> Int { @past_years.size + 1 }
+
+pub fn Garden.is_over(self) -> Bool { @age == calendar.season_end }
+
+pub fn Garden.seed_count(self) -> Int { @balcony.vines.sum(vine => vine.seed_count()) }
+
+// Taking down one of today's supports gives it back.
+pub fn Garden.supports_left(self) -> Int {
+  supports_per_day - @balcony.supports.count((id, _) => id >= @first_id_today)
+}
+
+// Why no support can be placed just now, if that's so.
+pub fn Garden.obstacle(self) -> Refusal? {
+  if @is_over() { return :season_over }
+  if @supports_left() <= 0 { return :none_left_today }
+  if @balcony.supports.size >= most_supports { :wall_full } else { none }
+}
+
+pub fn Garden.place(edit self, support: Support) {
+  claim identical(@balcony.vines, old @balcony.vines)
+  claim if fails { identical(self, old self) }
+
+  if @obstacle() is some(refusal) { fail refusal }
+  if support.length() < shortest_support { fail Refusal.too_short }
+  @balcony.add(support)
+}
+
+pub fn Garden.remove(edit self, support_id: Int) {
+  claim @balcony.has_no_new_seed(old @balcony)
+
+  @balcony.remove(support_id)
+}
+
+pub fn Garden.pour(edit self, pot: Pot) {
+  claim identical(@balcony, old @balcony)
+
+  @water[pot] = full_pot
+}
+
+// A tick in which the day stands still. Stems move and tips take hold, but nothing grows.
+pub fn Garden.sway(edit self) {
+  claim @balcony.has_no_new_seed(old @balcony)
+
+  @clock += 1
+  for index in 0..@balcony.vines.size { growth.advance(edit @balcony, index, @clock, false) }
+}
+
+// A tick of the day.
+pub fn Garden.grow(edit self) {
+  claim @balcony.set_seed_only_in_sun(old @balcony, @shadow)
+  claim calendar.is_daylight(@age) or @balcony.has_no_new_seed(old @balcony)
+
+  if @is_over() { return }
+  @clock += 1
+  @age += 1
+  for index in 0..@balcony.vines.size {
+    grows = @is_due_to_grow(@balcony.vines[index])
+    growth.advance(edit @balcony, index, @clock, grows)
+  }
+
+  if calendar.is_daylight(@age) { @balcony.shine(@shadow) }
+  if calendar.is_morning(@age) { @first_id_today = @balcony.next_support_id }
+  for edit water in @water { water = max(water - 1, 0) }
+}
+
+fn Garden.is_due_to_grow(self, vine: Vine) -> Bool {
+  pace = growth.ticks_per_segment(vine.genes, growth.activity(vine, @balcony.supports))
+  @water[vine.pot] > 0 and @age % pace == 0
+}
+
+// Sows the harvest under the same trellis. If there was none, it's the same year over again.
+pub fn Garden.replant(edit self) {
+  claim identical(@balcony.supports, old @balcony.supports)
+  claim if @year() != old @year() {
+    every child in @balcony.vines {
+      any parent in old @balcony.vines { harvest.is_child_of(child.genes, parent) }
+    }
+  }
+
+  if not @is_over() { return }
+  vines = @balcony.vines
+  if @seed_count() == 0 {
+    @balcony.sow(vines.map(vine => Seed { pot: vine.pot, genes: vine.genes }))
+  } else {
+    var rng = random.stream(@luck, @year())
+    @balcony.sow(harvest.next_seeds(vines, edit rng))
+    @past_years.push(PastYear {
+      vines: vines.map(vine => PastVine { genes: vine.genes, seeds: vine.seed_count() }),
+    })
+
+    @shadow = Shadow.for_year(@year(), edit rng)
+  }
+
+  self = spring(@luck, @balcony, @shadow, @past_years)
+}

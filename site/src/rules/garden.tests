@@ -1,0 +1,87 @@
+import ./support { Material }
+
+pub fn grow_days(edit garden: Garden, days: Int, is_watered: Bool = true) {
+  for _ in 0..days {
+    for pot in wall.pots {
+      if is_watered { garden.pour(pot) }
+    }
+
+    for _ in 0..ticks_per_day { garden.grow() }
+  }
+}
+
+// A support that goes from a pot to the top of the wall.
+pub fn tall(material: Material, pot: Pot) -> Support {
+  root = wall.root_of(pot)
+  Support(material, root, Point(root.x + 12.0, 206.0))
+}
+
+// The first three pots each get one, and the two examples are taken down.
+pub fn with_trellis(materials: [Material]) -> Garden {
+  var garden = Garden(1)
+  for id in 0..2 { garden.remove(id) }
+
+  for pot, material in materials { garden.place(tall(material, pot)) }
+
+  garden
+}
+
+test "three supports may be placed each day, and only today's are given back" {
+  var garden = Garden(1)
+  for pot in 0..3 { garden.place(tall(:cane, pot)) }
+  garden.remove(0)
+  expect garden.place(tall(:cane, 3)) fails Refusal.none_left_today
+  garden.remove(2)
+  garden.remove(2)
+  expect garden.supports_left() == 1
+  grow_days(edit garden, 1)
+  garden.remove(3)
+  expect garden.supports_left() == 3
+}
+
+test "a stub is refused, and so is any support on a full wall or after the season" {
+  var garden = Garden(1)
+  expect garden.place(Support(:pole, Point(9.0, 9.0), Point(9.0, 20.0))) fails Refusal.too_short
+  for _ in 0..57 { garden.balcony.add(tall(:cane, 0)) }
+  grow_days(edit garden, 1)
+  garden.place(tall(:cane, 1))
+  expect garden.place(tall(:cane, 1)) fails Refusal.wall_full
+  grow_days(edit garden, 9)
+  expect garden.place(tall(:cane, 1)) fails Refusal.season_over
+}
+
+test "a dry vine stops growing, and goes on when it's watered" {
+  var garden = Garden(1)
+  grow_days(edit garden, 1, is_watered: false)
+  before = garden.balcony.vines
+  grow_days(edit garden, 1, is_watered: false)
+  garden.pour(4)
+  grow_days(edit garden, 1, is_watered: false)
+  for i, vine in garden.balcony.vines { expect (vine.length() > before[i].length()) == (i == 4) }
+}
+
+test "with nothing to climb there are flowers but no seeds, and the year begins again" {
+  var garden = with_trellis([])
+  spring_vines = garden.balcony.vines
+  grow_days(edit garden, 10)
+  expect garden.balcony.vines.all(vine => vine.flower_count() > 0) and garden.seed_count() == 0
+  garden.replant()
+  expect (garden.year(), garden.age) == (1, 0) and garden.balcony.vines == spring_vines
+}
+
+test "poles select the twiners, and strings select the tendrils" {
+  material = each(Material.pole, Material.string)
+  var garden = with_trellis([material; 3])
+  grow_days(edit garden, 10)
+  garden.replant()
+  expect garden.year() == 2 and garden.balcony.vines.size == 6
+  expect garden.balcony.vines.all(vine => vine.genes.twines() == (material == :pole))
+}
+
+test "a season can't be replanted until it's over" {
+  var garden = with_trellis([:pole])
+  grow_days(edit garden, 9)
+  before = garden
+  garden.replant()
+  expect garden == before
+}
