@@ -1,0 +1,48 @@
+// Puts the whole picture together, from back to front.
+import browser
+import ../rules/garden { Garden }
+import ../rules/shadow { Shadow }
+import ./backdrop
+import ./brush { Pen }
+import ./frame
+import ./supports
+
+const widest_canvas = 2000
+
+// The backdrop is painted on a canvas of its own, and again only when its size or shadow changes.
+pub type Scene { pub readonly pen: Pen, backdrop_pen: Pen, painted_shadow: Shadow? = none }
+
+pub fn Scene.on(canvas: HTMLCanvasElement) -> Scene? {
+  backdrop_pen = try document.create_element("canvas").get_context("2d")
+  Scene { pen: try canvas.get_context("2d"), backdrop_pen }
+}
+
+pub fn Scene.draw(edit self, garden: Garden) {
+  @match_screen()
+  @draw_backdrop(garden.shadow)
+  frame.fit(@pen)
+  for _, support in garden.balcony.supports { supports.draw(@pen, support) }
+}
+
+fn Scene.match_screen(edit self) {
+  pixels = F64(@pen.canvas.client_width) * window.device_pixel_ratio
+  width = pixels.round().to_int_clamped(4, widest_canvas)
+  if width == @pen.canvas.width and @painted_shadow is not none { return }
+  for canvas in [@pen.canvas, @backdrop_pen.canvas] {
+    canvas.width = width
+    canvas.height = (F64(width) * frame.height / frame.width).round()
+  }
+
+  @painted_shadow = none
+}
+
+fn Scene.draw_backdrop(edit self, shadow: Shadow) {
+  if @painted_shadow != shadow {
+    frame.fit(@backdrop_pen)
+    backdrop.draw(@backdrop_pen, shadow)
+    @painted_shadow = shadow
+  }
+
+  @pen.reset_transform()
+  @pen.draw_image(@backdrop_pen.canvas, 0, 0)
+}
