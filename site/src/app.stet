@@ -1,8 +1,12 @@
+import ./daybar { DayBar }
 import ./stage { Stage }
 
 view Page() {
   <main class="light game">
-    <h1>"Climbers on a String"</h1>
+    <header>
+      <h1>"Climbers on a String"</h1>
+      <DayBar/>
+    </header>
     <Stage/>
   </main>
 }

@@ -1,4 +1,42 @@
-// The game that's being played.
+// The game that's being played, and the passing of its time.
+import ./rules/calendar
 import ./rules/garden { Garden }
 
+const tick_ms = 1000.0 / F64(calendar.ticks_per_second)
+const fast_ticks = 3
+
+// A hidden tab gets no frames, and the time that it missed isn't made up.
+const longest_frame_ms = 250.0
+
 pub var garden = Garden(u32(Random.below(1_000_000_000)))
+
+// Whether the day is passing. It stops by itself each morning.
+pub var is_growing = false
+pub var is_fast = false
+
+pub fn toggle_growing() { @is_growing = not @is_growing and not @garden.is_over() }
+
+pub fn toggle_fast() { @is_fast = not @is_fast }
+
+task keep_time {
+  var last_frame = await Window.next_frame(), unspent_ms = 0.0
+  loop {
+    now = await Window.next_frame()
+    unspent_ms += min(now - last_frame, longest_frame_ms)
+    last_frame = now
+    while unspent_ms >= tick_ms {
+      unspent_ms -= tick_ms
+      tick()
+    }
+  }
+}
+
+fn tick() {
+  if not @is_growing { return @garden.sway() }
+  for _ in 0..(if @is_fast { fast_ticks } else { 1 }) {
+    @garden.grow()
+    if calendar.is_morning(@garden.age) { return end_day() }
+  }
+}
+
+fn end_day() { @is_growing = false }

@@ -1,27 +1,36 @@
 // Puts the whole picture together, from back to front.
 import browser
 import ../rules/garden { Garden }
+import ../rules/genes { Family }
 import ../rules/shadow { Shadow }
 import ./backdrop
 import ./brush { Pen }
 import ./frame
-import ./supports
+import ./looks { Stencils }
+import ./plants
+import ./pots
 
 const widest_canvas = 2000
 
 // The backdrop is painted on a canvas of its own, and again only when its size or shadow changes.
-pub type Scene { pub readonly pen: Pen, backdrop_pen: Pen, painted_shadow: Shadow? = none }
+pub type Scene {
+  pub readonly pen: Pen,
+  backdrop_pen: Pen,
+  stencils: List<Stencils>,
+  painted_shadow: Shadow? = none,
+}
 
 pub fn Scene.on(canvas: HTMLCanvasElement) -> Scene? {
   backdrop_pen = try document.create_element("canvas").get_context("2d")
-  Scene { pen: try canvas.get_context("2d"), backdrop_pen }
+  Scene { pen: try canvas.get_context("2d"), backdrop_pen, stencils: Family.all.map(Stencils.new) }
 }
 
 pub fn Scene.draw(edit self, garden: Garden) {
   @match_screen()
   @draw_backdrop(garden.shadow)
   frame.fit(@pen)
-  for _, support in garden.balcony.supports { supports.draw(@pen, support) }
+  plants.draw(@pen, garden, @stencils)
+  pots.draw(@pen, garden, @stencils)
 }
 
 fn Scene.match_screen(edit self) {

@@ -27,7 +27,7 @@ pub fn Track.new(support: Support, hold: Hold) -> Track {
 
 pub fn Track.end(self) -> Point { @start.plus(@forward.times(@length)) }
 
-fn Track.along(self, at: Point) -> F64 { at.minus(@start).dot(@forward) }
+pub fn Track.along(self, at: Point) -> F64 { at.minus(@start).dot(@forward) }
 
 fn Track.room_after(self, at: Point) -> F64 { @length - @along(at) }
 

@@ -124,9 +124,19 @@ pub fn Garden.grow(edit self) {
   for edit water in @water { water = max(water - 1, 0) }
 }
 
+pub fn Garden.is_dry(self, pot: Pot) -> Bool { @water[pot] == 0 }
+
+fn Garden.pace(self, vine: Vine) -> Int {
+  growth.ticks_per_segment(vine.genes, growth.activity(vine, @balcony.supports))
+}
+
 fn Garden.is_due_to_grow(self, vine: Vine) -> Bool {
-  pace = growth.ticks_per_segment(vine.genes, growth.activity(vine, @balcony.supports))
-  @water[vine.pot] > 0 and @age % pace == 0
+  not @is_dry(vine.pot) and @age % @pace(vine) == 0
+}
+
+// How far a vine has come toward its next segment, up to 1. It lets growth be drawn smoothly.
+pub fn Garden.growth_progress(self, vine: Vine) -> F64 {
+  if @is_dry(vine.pot) { 1.0 } else { F64(@age % @pace(vine) + 1) / F64(@pace(vine)) }
 }
 
 // Sows the harvest under the same trellis. If there was none, it's the same year over again.
