@@ -1,5 +1,5 @@
-import test_tabs { css, wait }
-import ./helpers { open_game }
+import test_tabs { css, open_tab, wait }
+import ./helpers { date, open_game, played_for, saved_garden }
 
 with test_tabs
 
@@ -7,9 +7,9 @@ test "a day takes seven seconds, and then waits" {
   tab = open_game()
   tab.click("Grow a day")
   wait(6500ms)
-  expect tab.texts(css(".date p")) == ["Year 1 · Day 1 of 10"]
+  expect date(tab) == "Year 1 · Day 1 of 10"
   wait(9s)
-  expect tab.texts(css(".date p")) == ["Year 1 · Day 2 of 10"]
+  expect date(tab) == "Year 1 · Day 2 of 10"
   expect tab.is_visible("Grow a day")
 }
 
@@ -20,8 +20,34 @@ test "a day can be paused, and goes on from where it was" {
   wait(1500ms)
   tab.click("Pause")
   wait(3s)
-  expect tab.texts(css(".date p")) == ["Year 1 · Day 1 of 10"]
+  expect date(tab) == "Year 1 · Day 1 of 10"
   tab.click("Go on")
   wait(1500ms)
-  expect tab.texts(css(".date p")) == ["Year 1 · Day 2 of 10"]
+  expect date(tab) == "Year 1 · Day 2 of 10"
+}
+
+test "a day that's left half grown is kept, and a second tab follows the first" {
+  tab = open_game(garden: played_for(3))
+  other = open_tab("/")
+  other.set_frame_rate(4)
+  tab.click("Fast")
+  tab.click("Grow a day")
+  wait(3s)
+  expect date(other) == "Year 1 · Day 5 of 10"
+  tab.click("Grow a day")
+  wait(1s)
+  tab.hide()
+  tab.show()
+  expect tab.is_visible("Go on")
+  tab.reload()
+  expect date(tab) == "Year 1 · Day 5 of 10" and tab.is_visible("Go on")
+}
+
+test "a saved garden whose vines hold what they can't grip is refused" {
+  tab = open_game(garden: played_for(3))
+  expect date(tab) == "Year 1 · Day 4 of 10"
+  saved = tab.stored(:local, "garden") else ""
+  tab.store(:local, "garden", saved.replace(`"pole"`, `"string"`))
+  tab.reload()
+  expect date(tab) == "Year 1 · Day 1 of 10"
 }

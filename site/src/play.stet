@@ -1,4 +1,5 @@
 // The game that's being played, and the passing of its time.
+import storage
 import ./rules/calendar
 import ./rules/garden { Garden }
 
@@ -8,13 +9,33 @@ const fast_ticks = 3
 // A hidden tab gets no frames, and the time that it missed isn't made up.
 const longest_frame_ms = 250.0
 
-pub var garden = Garden(u32(Random.below(1_000_000_000)))
+live saved = storage.slot<Garden?>("garden", none, on.outside_change: follow_other_tab())
+
+pub var garden = @saved.value else fresh_garden()
 
 // Whether the day is passing. It stops by itself each morning.
 pub var is_growing = false
 pub var is_fast = false
 
-pub fn toggle_growing() { @is_growing = not @is_growing and not @garden.is_over() }
+fn fresh_garden() -> Garden { Garden(u32(Random.below(1_000_000_000))) }
+
+fn save() { @saved.set(@garden) }
+
+// All of a browser's tabs show one garden, so that none of them saves over another's work.
+fn follow_other_tab() {
+  @garden = @saved.value else return
+  @is_growing = false
+}
+
+pub fn pause() {
+  if not @is_growing { return }
+  @is_growing = false
+  save()
+}
+
+pub fn toggle_growing() {
+  if @is_growing { pause() } else { @is_growing = not @garden.is_over() }
+}
 
 pub fn toggle_fast() { @is_fast = not @is_fast }
 
@@ -35,8 +56,13 @@ fn tick() {
   if not @is_growing { return @garden.sway() }
   for _ in 0..(if @is_fast { fast_ticks } else { 1 }) {
     @garden.grow()
-    if calendar.is_morning(@garden.age) { return end_day() }
+    if calendar.is_morning(@garden.age) { return pause() }
   }
 }
 
-fn end_day() { @is_growing = false }
+task pause_when_left {
+  loop {
+    await Window.wait_for(["visibilitychange", "pagehide"])
+    pause()
+  }
+}

@@ -1,5 +1,6 @@
 // The vines and their trellis. Other files can only change a Balcony through these methods, so the
 // claims below hold whatever the code that moves the stems may propose.
+import json { Json }
 import ./genes { Genes }
 import ./point { Point }
 import ./shadow { Shadow }
@@ -19,6 +20,8 @@ pub type Balcony {
   // No stem is ever pulled apart.
   claim every vine in @vines { vine.is_unbroken() }
   claim every id, _ in @supports { id < @next_support_id }
+
+pub Balcony is Json
 
 pub spec fn Balcony.grew_from(self, earlier: Balcony) -> Bool {
   @vines.size == earlier.vines.size and every i, vine in @vines { vine.grew_from(earlier.vines[i]) }

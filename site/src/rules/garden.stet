@@ -1,4 +1,5 @@
 // The whole game: a balcony, its days and years, and what the gardener may do in them.
+import json { Json }
 import random
 import ./balcony { Balcony, Seed }
 import ./calendar { Age, ticks_per_day }
@@ -37,6 +38,8 @@ pub type Garden {
   // The supports that were placed today have this id or a later one.
   first_id_today: Int,
 }
+
+pub Garden is Json
 
 // One of each family, with a pole and a string to show how it's done.
 pub fn Garden.new(luck: u32) -> Garden {
