@@ -7,7 +7,7 @@
   --radius: 10px;
 }
 
-body { background: #faf4e8; }
+body, .game { background: #faf4e8; }
 
 /* The page is as wide as it can be while the whole balcony fits in the window's height. */
 .game {
@@ -27,6 +27,8 @@ body { background: #faf4e8; }
   align-items: center;
   gap: 0.5rem 0.3rem;
 }
+
+.workspace { display: grid; gap: 0.55rem; }
 
 h1 { margin: 0 auto 0 0; font-size: clamp(1.3rem, 5vw, 1.8rem); font-style: italic; color: #24512b; }
 

@@ -1,5 +1,8 @@
+import widgets/toasts
+import widgets/tooltips
 import ./daybar { DayBar }
 import ./stage { Stage }
+import ./toolbar { Toolbar }
 
 view Page() {
   <main class="light game">
@@ -7,6 +10,11 @@ view Page() {
       <h1>"Climbers on a String"</h1>
       <DayBar/>
     </header>
-    <Stage/>
+    <div class="workspace">
+      <Stage/>
+      <Toolbar/>
+    </div>
+    <toasts.ToastList/>
+    <tooltips.Tooltips/>
   </main>
 }

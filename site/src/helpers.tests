@@ -4,6 +4,8 @@ import ./rules/garden { Garden, grow_days }
 import ./rules/point { Point }
 import ./rules/support { Material, Support }
 
+pub const canvas = css("#balcony")
+
 pub fn open_game(garden: Garden = Garden(1)) -> BrowserTab {
   tab = open_blank_tab()
   tab.resize(1280, 800)
@@ -18,6 +20,36 @@ pub fn date(tab: BrowserTab) -> Text { tab.texts(css(".date p")).join("") }
 
 pub fn saved_garden(tab: BrowserTab) -> Garden {
   json.decode<Garden>(tab.stored(:local, "garden") else "")
+}
+
+pub fn allowance(tab: BrowserTab) -> Text { tab.texts(css(".allowance")).join("") }
+
+// These take a place on the wall, in centimeters.
+fn pixel_of(tab: BrowserTab, place: (Int, Int)) -> (F64, F64) {
+  scale = tab.bounding_box(canvas).width / 360.0
+  (F64(place.0 + 20) * scale, F64(246 - place.1) * scale)
+}
+
+pub fn move_to(tab: BrowserTab, place: (Int, Int)) {
+  (x, y) = pixel_of(tab, place)
+  tab.point_at(canvas, x, y)
+}
+
+pub fn drag(tab: BrowserTab, from: (Int, Int), to: (Int, Int)) {
+  move_to(tab, from)
+  tab.pointer_down()
+  move_to(tab, to)
+  tab.pointer_up()
+}
+
+pub fn click_at(tab: BrowserTab, place: (Int, Int)) { drag(tab, place, place) }
+
+// The red, green and blue that the next frame has there.
+pub fn color_at(tab: BrowserTab, place: (Int, Int)) -> (Int, Int, Int) {
+  wait(250ms)
+  (x, y) = pixel_of(tab, place)
+  color = tab.color_at(canvas, x, y)
+  (color.r, color.g, color.b)
 }
 
 // Each row is a day's work, and each support is its material and the x and y of its two ends.

@@ -1,7 +1,11 @@
 // The game that's being played, and the passing of its time.
 import storage
+import widgets/toasts
 import ./rules/calendar
-import ./rules/garden { Garden }
+import ./rules/garden { Garden, Refusal }
+import ./rules/support { Support }
+import ./rules/wall { Pot }
+import ./wording
 
 const tick_ms = 1000.0 / F64(calendar.ticks_per_second)
 const fast_ticks = 3
@@ -25,6 +29,24 @@ fn save() { @saved.set(@garden) }
 fn follow_other_tab() {
   @garden = @saved.value else return
   @is_growing = false
+}
+
+pub fn explain(refusal: Refusal) { toasts.show(wording.refusal(refusal), kind: :warning) }
+
+pub fn place(support: Support) {
+  @garden.place(support) catch refusal { return explain(refusal) }
+  save()
+}
+
+pub fn remove(support_id: Int) {
+  @garden.remove(support_id)
+  save()
+}
+
+pub fn water(pots: [Pot]) {
+  for pot in pots { @garden.pour(pot) }
+
+  save()
 }
 
 pub fn pause() {

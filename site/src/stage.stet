@@ -1,16 +1,80 @@
-// The canvas.
+// The canvas, which turns the pointer and the keys into uses of a tool.
 import browser
+import ./picture/frame
+import ./picture/guides { Aim }
 import ./picture/scene { Scene }
 import ./play
+import ./rules/point { Point }
+import ./rules/wall
+import ./tools
 
 pub view Stage() {
-  <canvas role="img" aria-label="The balcony" on.mount={await animate(element)}></canvas>
+  // Only the pointer that began a gesture can go on with it.
+  var pressed_id: Int? = none
+
+  fn press(event: PointerEvent) {
+    if event.button != 0 or @pressed_id is not none { return }
+    @pressed_id = event.id
+    tools.press(place_of(event))
+  }
+
+  fn release(event: PointerEvent) {
+    if @pressed_id != event.id { return }
+    @pressed_id = none
+    tools.release(place_of(event))
+  }
+
+  fn interrupt() {
+    @pressed_id = none
+    tools.cancel()
+    tools.point_at(none)
+  }
+
+  <canvas
+    id="balcony"
+    role="application"
+    tabindex="0"
+    aria-label="The balcony. Arrow keys aim, and Enter uses the tool."
+    on.mount={await animate(element)}
+    on.pointerdown={press(event)}
+    on.pointermove={if (@pressed_id else event.id) == event.id { tools.point_at(place_of(event)) }}
+    on.pointerup={release(event)}
+    on.pointercancel={interrupt()}
+    on.pointerleave={if @pressed_id is none { tools.point_at(none) }}
+    on.contextmenu={interrupt()}
+    on.keydown={if event.key == "Escape" { interrupt() } else { use_key(event) }}
+  ></canvas>
+}
+
+fn place_of(event: PointerEvent) -> Point {
+  frame.place_at(event.x / event.width, event.y / event.height)
+}
+
+table arrow_step(key: Str) -> Point? {
+  "ArrowLeft"  => Point(-5.0, 0.0)
+  "ArrowRight" => Point(5.0, 0.0)
+  "ArrowUp"    => Point(0.0, 5.0)
+  "ArrowDown"  => Point(0.0, -5.0)
+  else         => none
+}
+
+fn use_key(event: KeyEvent) {
+  at = tools.pointer else Point(35.0, 25.0)
+  if arrow_step(event.key) is some(step) {
+    event.prevent_default()
+    tools.point_at(wall.nearest_fixing(at.plus(step.times(if event.shift { 5.0 } else { 1.0 }))))
+  } else if event.key == "Enter" and not event.repeat {
+    tools.press(at)
+    tools.release(at)
+  }
 }
 
 fn animate(canvas: HTMLCanvasElement) {
   var scene = Scene.on(canvas) else return
   loop {
-    scene.draw(play.garden)
+    material = if tools.tool is :build(chosen) { some(chosen) } else { none }
+    aim = Aim { material, pointer: tools.pointer, draft: tools.draft, doomed: tools.doomed }
+    scene.draw(play.garden, aim)
     _ = await Window.next_frame()
   }
 }

@@ -6,6 +6,7 @@ import ../rules/shadow { Shadow }
 import ./backdrop
 import ./brush { Pen }
 import ./frame
+import ./guides { Aim }
 import ./looks { Stencils }
 import ./plants
 import ./pots
@@ -25,12 +26,13 @@ pub fn Scene.on(canvas: HTMLCanvasElement) -> Scene? {
   Scene { pen: try canvas.get_context("2d"), backdrop_pen, stencils: Family.all.map(Stencils.new) }
 }
 
-pub fn Scene.draw(edit self, garden: Garden) {
+pub fn Scene.draw(edit self, garden: Garden, aim: Aim) {
   @match_screen()
   @draw_backdrop(garden.shadow)
   frame.fit(@pen)
   plants.draw(@pen, garden, @stencils)
   pots.draw(@pen, garden, @stencils)
+  guides.draw(@pen, garden, aim)
 }
 
 fn Scene.match_screen(edit self) {

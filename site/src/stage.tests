@@ -1,0 +1,72 @@
+import test_tabs { css, wait }
+import ./helpers { allowance, canvas, click_at, color_at, drag, move_to, open_game, saved_garden }
+
+with test_tabs
+
+const pole_brown = (154, 102, 60)
+
+test "a dragged pole is drawn where it was dragged, and the shears take it away" {
+  tab = open_game()
+  drag(tab, (60, 40), (60, 100))
+  expect color_at(tab, (60, 70)) == pole_brown and color_at(tab, (60, 108)) != pole_brown
+  tab.reload()
+  expect allowance(tab) == "2 of 3 left today"
+  tab.click("Shears")
+  click_at(tab, (80, 70))
+  expect allowance(tab) == "2 of 3 left today"
+  click_at(tab, (63, 90))
+  expect color_at(tab, (60, 70)) != pole_brown and allowance(tab) == "3 of 3 left today"
+}
+
+test "a stub and a fourth support are refused, with the reason" {
+  tab = open_game()
+  drag(tab, (60, 40), (60, 48))
+  expect tab.is_visible("That's too short to climb. Drag a little farther.")
+  for x in [20, 40, 60, 80] { drag(tab, (x, 100), (x, 150)) }
+  expect tab.is_visible("That's all of today's supports. Grow a day to get three more.")
+  expect saved_garden(tab).balcony.supports.size == 5
+}
+
+test "two clicks place a support, unless Escape or the shears come between" {
+  tab = open_game()
+  click_at(tab, (20, 60))
+  tab.press("escape")
+  click_at(tab, (40, 90))
+  tab.click("Shears")
+  tab.click("Cane")
+  click_at(tab, (60, 120))
+  expect allowance(tab) == "3 of 3 left today"
+  click_at(tab, (100, 150))
+  cane = saved_garden(tab).balcony.supports[2]
+  expect cane.material == :cane and cane.length().is_near(50.0, 1.0)
+}
+
+test "a touch that's interrupted places nothing, and a second finger is ignored" {
+  tab = open_game()
+  tab.finger_down(canvas, 200.0, 400.0)
+  tab.finger_move(canvas, 200.0, 300.0)
+  tab.finger_down(canvas, 500.0, 200.0, finger: 2)
+  tab.finger_up(finger: 2)
+  tab.cancel_touch()
+  expect allowance(tab) == "3 of 3 left today"
+  drag(tab, (60, 40), (60, 100))
+  expect color_at(tab, (60, 70)) == pole_brown
+}
+
+test "a pole can be placed with the keys alone, and a tip catches it before the day begins" {
+  tab = open_game()
+  tab.focus(canvas)
+  for key in ["right", "enter", "shift+up", "shift+up", "enter"] { tab.press(key) }
+  expect color_at(tab, (40, 65)) == pole_brown
+  wait(4s)
+  tab.click("Water all")
+  expect saved_garden(tab).balcony.vines[0].tip().holds(2)
+}
+
+test "a click on a pot waters that pot" {
+  tab = open_game()
+  click_at(tab, (85, 10))
+  expect saved_garden(tab).water == [420, 1260, 420, 420, 420, 420]
+  water_blue = (127, 212, 255)
+  expect color_at(tab, (92, 20)) == water_blue and color_at(tab, (42, 20)) != water_blue
+}

@@ -1,0 +1,16 @@
+.toolbar { display: flex; flex-wrap: wrap; align-items: center; gap: 0.5rem 0.8rem; }
+.tools { display: flex; gap: 0.3rem; }
+.tools button { background: #fffdf8; box-shadow: inset 0 0 0 1px #ddd0b8; }
+.tools button[aria-pressed="true"] { background: #e4f0d6; box-shadow: inset 0 0 0 2px #35733c; }
+.allowance { margin: 0 auto 0 0; font-weight: 600; color: #6a5a44; }
+.water { background: #d7edfa; color: #134d70; }
+
+.sample { height: 1.25rem; margin-inline: 0.2rem; border-radius: 3px; rotate: 25deg; }
+.sample-pole { width: 6px; background: #865632; }
+.sample-cane { width: 4px; background: #cba03a; }
+.sample-string { width: 2px; background: #9c8a76; }
+
+@media (max-width: 560px) {
+  .tools { width: 100%; }
+  .tools button { flex: 1; padding-inline: 0.3rem; }
+}

@@ -1,0 +1,44 @@
+// The tools under the picture.
+import icons { Icon }
+import ./play
+import ./rules/garden { supports_per_day }
+import ./rules/support { Material }
+import ./rules/wall
+import ./tools
+
+table purpose(material: Material) -> Str {
+  :pole   => "For twiners. Tendrils need grip 7."
+  :cane   => "The longest, for any vine with grip 4."
+  :string => "For tendrils. Twiners need grip 7."
+}
+
+pub view Toolbar() {
+  live left = play.garden.supports_left()
+
+  <div class="toolbar">
+    <div class="tools" role="group" aria-label="Tool">
+      for material in Material.all {
+        <button
+          aria-pressed={tools.tool == :build(material)}
+          data-tip={purpose(material)}
+          on.click={tools.choose(:build(material))}
+        >
+          <span class="sample sample-{material.name}"></span>
+          {material.label}
+        </button>
+      }
+      <button
+        aria-pressed={tools.tool == :shears}
+        data-tip="Take down a support. No stem is cut."
+        on.click={tools.choose(:shears)}
+      >
+        <Icon name={icons.scissors}/>
+        "Shears"
+      </button>
+    </div>
+    <p class="allowance">"{@left} of {supports_per_day} left today"</p>
+    <button class="water" on.click={play.water(wall.pots)}>
+      <Icon name={icons.droplets}/>"Water all"
+    </button>
+  </div>
+}

@@ -1,0 +1,69 @@
+// The tool in the gardener's hand, and the gesture that's under way. A support is placed by one
+// drag, or by a click at each end.
+import ./play
+import ./rules/aiming
+import ./rules/point { Point }
+import ./rules/support { Material, Support }
+
+// A press that moves fewer centimeters than this is a click.
+const click_slop = 5.0
+
+pub type Tool = build(Material) | shears
+
+// A support's first end is `dragging` until the press that chose it is over, and then `pinned`.
+type Gesture = idle | dragging(Point) | pinned(Point)
+
+pub var tool = Tool.build(:pole)
+pub var pointer: Point? = none
+var gesture = Gesture.idle
+
+// The support that would be placed, if the gesture ended now.
+pub live draft: Support? = match (@tool, @gesture) {
+  (:build(material), :dragging(start) | :pinned(start)) =>
+    aiming.draft(material, start, @pointer else start, play.garden.balcony.supports)
+  else => none
+}
+
+// The id of the support that the shears would cut.
+pub live doomed: Int? = match (@tool, @pointer) {
+  (:shears, some(at)) => aiming.support_at(at, play.garden.balcony.supports)
+  else => none
+}
+
+pub fn choose(chosen: Tool) {
+  @tool = chosen
+  if chosen == :shears { cancel() }
+}
+
+pub fn cancel() { @gesture = :idle }
+
+pub fn point_at(at: Point?) { @pointer = at }
+
+pub fn press(at: Point) {
+  @pointer = at
+  if @tool != :shears and @gesture == :idle { @gesture = :dragging(at) }
+}
+
+pub fn release(at: Point) {
+  @pointer = at
+  match @gesture {
+    :idle => if @doomed is some(id) { play.remove(id) }
+    :dragging(start) if start.distance_to(at) < click_slop => click(start)
+    :pinned(start) if start.distance_to(at) < click_slop => cancel()
+    else => {
+      if @draft is some(support) { play.place(support) }
+      cancel()
+    }
+  }
+}
+
+fn click(at: Point) {
+  cancel()
+  if aiming.pot_at(at) is some(pot) {
+    play.water([pot])
+  } else if play.garden.obstacle() is some(refusal) {
+    play.explain(refusal)
+  } else {
+    @gesture = :pinned(at)
+  }
+}
