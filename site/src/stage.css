@@ -2,6 +2,8 @@ canvas {
   display: block;
   width: 100%;
   aspect-ratio: 4 / 3;
+  touch-action: none;
+  cursor: crosshair;
   border-radius: 14px;
   box-shadow: 0 8px 28px -12px #3d2c1e70;
 }

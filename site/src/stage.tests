@@ -41,6 +41,16 @@ test "two clicks place a support, unless Escape or the shears come between" {
   expect cane.material == :cane and cane.length().is_near(50.0, 1.0)
 }
 
+test "a finger draws a support on a phone, where it could have scrolled the page" {
+  tab = open_game()
+  tab.resize(390, 500)
+  tab.finger_down(canvas, 100.0, 200.0)
+  tab.finger_move(canvas, 100.0, 120.0)
+  tab.finger_up()
+  expect allowance(tab) == "2 of 3 left today"
+  expect not tab.overflows_horizontally(css("html"))
+}
+
 test "a touch that's interrupted places nothing, and a second finger is ignored" {
   tab = open_game()
   tab.finger_down(canvas, 200.0, 400.0)
