@@ -80,3 +80,20 @@ test "a click on a pot waters that pot" {
   water_blue = (127, 212, 255)
   expect color_at(tab, (92, 20)) == water_blue and color_at(tab, (42, 20)) != water_blue
 }
+
+test "a ring turns green for a pole that its twiner can grip, but not for a level one" {
+  tab = open_game()
+  move_to(tab, (15, 36))
+  tab.pointer_down()
+  move_to(tab, (60, 36))
+  (red, green, _) = color_at(tab, (35, 38))
+  expect green < red + 20
+  tab.press("escape")
+  tab.pointer_up()
+  move_to(tab, (44, 24))
+  tab.pointer_down()
+  move_to(tab, (44, 80))
+  (lit_red, lit_green, _) = color_at(tab, (35, 38))
+  expect lit_green > lit_red + 40
+  expect allowance(tab) == "3 of 3 left today"
+}

@@ -5,6 +5,8 @@ import ../rules/aiming
 import ../rules/garden { Garden }
 import ../rules/point { Point }
 import ../rules/support { Material, Support }
+import ../rules/sweep { Ring }
+import ../rules/vine { Vine }
 import ./brush { Pen }
 import ./supports
 
@@ -13,6 +15,10 @@ pub data Aim { material: Material?, pointer: Point?, draft: Support?, doomed: In
 
 pub fn draw(pen: Pen, garden: Garden, aim: Aim) {
   trellis = garden.balcony.supports
+  if not garden.is_over() {
+    for vine in garden.balcony.vines { draw_rings(pen, vine, sweep.rings(vine, trellis), aim) }
+  }
+
   if aim.doomed is some(id) and trellis.get(id) is some(support) {
     brush.line(pen, [support.foot, support.head], "#e5322ab0", 5.0)
   }
@@ -24,6 +30,26 @@ pub fn draw(pen: Pen, garden: Garden, aim: Aim) {
   }
 
   if aim.pointer is some(at) { draw_cursor(pen, aiming.fixing(at, trellis)) }
+}
+
+// Rings are shown for the vines that could grip the material in hand. One turns green when the
+// support that's being drawn is in its way.
+fn draw_rings(pen: Pen, vine: Vine, rings: [Ring], aim: Aim) {
+  material = aim.material else return
+  if not vine.genes.suits(material) { return }
+  for ring in rings {
+    brush.trace_path(pen, ring.points)
+    pen.close_path()
+    if aim.draft is some(draft) and ring.would_catch(draft, vine.genes) {
+      brush.fill(pen, "#4fe07860")
+      brush.stroke(pen, "#12843a", 0.7)
+    } else {
+      brush.fill(pen, if ring.is_current { "#ffffff38" } else { "#ffffff14" })
+      pen.set_line_dash([0.6, 1.6])
+      brush.stroke(pen, if ring.is_current { "#3a3050c0" } else { "#3a305070" }, 0.45)
+      pen.set_line_dash(List<F64>())
+    }
+  }
 }
 
 fn draw_cursor(pen: Pen, at: Point) {

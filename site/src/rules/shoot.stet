@@ -7,6 +7,9 @@ import ./wall
 
 pub const ticks_per_circle = 170
 
+// These are close enough that no string can slip between two of them, on the widest ring.
+const ring_points = 64
+
 // We look down on the circle at this angle, in radians, so it's an ellipse whose near side is
 // lower.
 const viewing_angle = 0.36
@@ -43,10 +46,12 @@ pub fn segment(genes: Genes, phase: F64, index: Int, count: Int) -> Point {
 
 // The ring that the tip of such a shoot traces.
 pub fn ring(genes: Genes, from: Point, count: Int) -> List<Point> {
-  List.filled_by(32, step => {
+  List.filled_by(ring_points, step => {
     var tip = from
     for index in 0..count {
-      tip = wall.keep_inside(tip.plus(segment(genes, F64(step) / 32.0 * tau, index, count)))
+      tip = wall.keep_inside(
+        tip.plus(segment(genes, F64(step) / F64(ring_points) * tau, index, count))
+      )
     }
 
     tip
