@@ -1,8 +1,12 @@
 import widgets/toasts
 import widgets/tooltips
+import ./advice
+import ./cards { VineCards }
 import ./daybar { DayBar }
+import ./play
 import ./stage { Stage }
 import ./toolbar { Toolbar }
+import ./tools
 
 view Page() {
   <main class="light game">
@@ -13,8 +17,23 @@ view Page() {
     <div class="workspace">
       <Stage/>
       <Toolbar/>
+      <Advice/>
     </div>
+    <VineCards/>
     <toasts.ToastList/>
     <tooltips.Tooltips/>
   </main>
+}
+
+// While a day passes, this changes too often to be read aloud.
+view Advice() {
+  <p class="advice" aria-live={if play.is_growing { "off" } else { "polite" }}>
+    if tools.draft is some(draft) {
+      {advice.for_draft(draft, play.garden.balcony.vines)}
+    } else if tools.tool == :shears {
+      {advice.for_shears}
+    } else {
+      {advice.for_garden(play.garden)}
+    }
+  </p>
 }

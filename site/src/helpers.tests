@@ -24,6 +24,8 @@ pub fn saved_garden(tab: BrowserTab) -> Garden {
 
 pub fn allowance(tab: BrowserTab) -> Text { tab.texts(css(".allowance")).join("") }
 
+pub fn advice(tab: BrowserTab) -> Text { tab.texts(css(".advice")).join("") }
+
 // These take a place on the wall, in centimeters.
 fn pixel_of(tab: BrowserTab, place: (Int, Int)) -> (F64, F64) {
   scale = tab.bounding_box(canvas).width / 360.0

@@ -1,5 +1,9 @@
 // The words for things in the garden.
 import ./rules/garden { Refusal }
+import ./rules/genes { Genes, Habit }
+import ./rules/growth { Activity }
+import ./rules/support { Material }
+import ./rules/vine { Vine }
 
 pub table refusal(reason: Refusal) -> Str {
   :season_over     => "The season is over. Sow again, and then you can build."
@@ -7,3 +11,33 @@ pub table refusal(reason: Refusal) -> Str {
   :wall_full       => "The wall is full. Take something down with the shears."
   :too_short       => "That's too short to climb. Drag a little farther."
 }
+
+pub table habit(habit: Habit) -> Str {
+  :twining(:left)  => "Left-handed twiner"
+  :twining(:right) => "Right-handed twiner"
+  :tendrils        => "Tendrils"
+}
+
+pub fn activity(activity: Activity) -> Text {
+  match activity {
+    :climbing(material) => "Climbing a {material.name}"
+    :searching => "Feeling for support"
+    :straying => "Drooping, with nothing to hold"
+  }
+}
+
+pub fn gripped(genes: Genes) -> Text {
+  listed(Material.all.filter(material => genes.suits(material)).map(material => "{material.name}s"))
+}
+
+pub fn pots(vines: [Vine]) -> Text {
+  numbers = listed(vines.map(vine => "{vine.pot + 1}"))
+  if vines.size == 1 { "pot {numbers}" } else { "pots {numbers}" }
+}
+
+pub fn listed(items: [Text]) -> Text {
+  if items.size < 2 { return items.join("") }
+  "{items[..items.size - 1].join(", ")} and {items[items.size - 1]}"
+}
+
+expect listed(["a"]) == "a" and listed(["a", "b", "c"]) == "a, b and c"

@@ -93,9 +93,8 @@ fn draw_shadow(pen: Pen, shadow: Shadow) {
   pen.save()
   clip_to_wall(pen)
   line(pen, shadow.edge, "#ffc46b70", 1.6)
-  pen.global_composite_operation = :multiply
   brush.trace_path(pen, shadow.edge + [Point(400.0, frame.bottom), Point(-50.0, frame.bottom)])
-  brush.use_blend(pen, 0.0, "#c6c2de", 150.0, "#cfcdf7")
+  brush.use_blend(pen, 0.0, "#8d8ccb78", 150.0, "#8b8ee872")
   pen.fill()
   pen.restore()
 }

@@ -65,5 +65,17 @@ pub fn placed(pen: Pen, origin: Point, angle: F64, scale: F64, draw: fn()) {
   pen.restore()
 }
 
+// The wall's y goes up, so text has to be turned back over.
+pub fn label(pen: Pen, text: Str, center: Point, size: F64, color: Str) {
+  placed(pen, center, 0.0, size / 20.0, () => {
+    pen.scale(1, -1)
+    pen.font = "bold 20px system-ui, sans-serif"
+    pen.text_align = :center
+    pen.text_baseline = :middle
+    pen.fill_style = color
+    pen.fill_text(text, 0, 0)
+  })
+}
+
 // A number from 0 to 1 that looks random, but is the same for a key on every frame.
 pub fn scatter(key: Int) -> F64 { ((F64(key) * 12.9898).sin() * 43758.5453).floor_mod(1.0) }

@@ -11,7 +11,7 @@ pub table petal_color(family: Family) -> Literal {
   :snake_gourd   => "#ffffff"
 }
 
-pub table heart_color(family: Family) -> Str {
+pub table heart_color(family: Family) -> Literal {
   :morning_glory => "#eaf1ff"
   :sweet_pea     => "#ffd3e6"
   :honeysuckle   => "#fff0b8"
@@ -48,15 +48,23 @@ table petals(family: Family) -> (Str, Int, F64) {
   :snake_gourd   => ("M0-.5Q3.4 2.4 0 5.2Q-3.4 2.4 0-.5z", 5, 72.0)
 }
 
+pub fn petal_outline(family: Family) -> Text { petals(family).0 }
+
+// These are in degrees.
+pub fn petal_angles(family: Family) -> List<F64> {
+  (_, count, spacing) = petals(family)
+  List.filled_by(count, index => (F64(index) - F64(count - 1) / 2.0) * spacing)
+}
+
 // A family's outlines, which are made once and then stamped wherever they're needed.
 pub data Stencils { leaf: Path2D, flower: Path2D }
 
 pub fn Stencils.new(family: Family) -> Stencils {
-  (petal, count, spacing) = petals(family)
+  petal = Path2D(petal_outline(family))
   flower = Path2D()
-  for index in 0..count {
-    angle = ((F64(index) - F64(count - 1) / 2.0) * spacing).to_radians()
-    flower.add_path(Path2D(petal), a: angle.cos(), b: angle.sin(), c: -angle.sin(), d: angle.cos())
+  for degrees in petal_angles(family) {
+    angle = degrees.to_radians()
+    flower.add_path(petal, a: angle.cos(), b: angle.sin(), c: -angle.sin(), d: angle.cos())
   }
 
   Stencils { leaf: Path2D(leaf_outline(family)), flower }

@@ -10,6 +10,12 @@ pub fn grow_days(edit garden: Garden, days: Int, is_watered: Bool = true) {
   }
 }
 
+pub fn sown_with(seeds: [Seed]) -> Garden {
+  var balcony = Balcony()
+  balcony.sow(seeds)
+  spring(1, balcony, Garden(1).shadow, [])
+}
+
 // A support that goes from a pot to the top of the wall.
 pub fn tall(material: Material, pot: Pot) -> Support {
   root = wall.root_of(pot)

@@ -1,0 +1,52 @@
+// One line about whatever most needs the gardener's attention.
+import ./rules/garden { Garden, supports_per_day }
+import ./rules/growth { Activity }
+import ./rules/support { Support }
+import ./rules/vine { Vine }
+import ./wording
+
+pub const for_shears =
+  "Click a support to take it down. Whatever held it lets go, and no stem is cut."
+
+pub fn for_draft(draft: Support, vines: [Vine]) -> Text {
+  measure = "{draft.material.label}, {draft.length().to_fixed(0)} cm."
+  if draft.length() == 0.0 { return "Now choose where its other end goes." }
+  able = vines.filter(vine => vine.genes.can_grip(draft))
+  slope = if draft.is_steep() { "" } else { " It's too level for a twiner." }
+  who = if able.is_empty() { "No vine here can grip it." } else { "It suits {wording.pots(able)}." }
+  "{measure}{slope} {who}"
+}
+
+pub fn for_garden(garden: Garden) -> Text {
+  if garden.is_over() { return "The season is over. See the harvest, and sow again." }
+  dry = garden.balcony.vines.filter(vine => garden.is_dry(vine.pot))
+  if not dry.is_empty() {
+    return "Nothing will grow in {wording.pots(dry)} without water."
+  }
+
+  if garden.year() == 1 and garden.age == 0 and garden.supports_left() == supports_per_day {
+    return "Drag up the wall through a seedling's dotted ring, and watch its tip catch the pole."
+  }
+
+  if garden.obstacle() is none and neediest(garden) is some(vine) {
+    wanted = if vine.genes.twines() { "a steep pole" } else { "a string" }
+    name = vine.genes.family.label.lower_ascii()
+    return "The {name} in pot {vine.pot + 1} would like {wanted} through its ring."
+  }
+
+  if garden.seed_count() == 0 {
+    "Let the days pass, and lead the vines up. Only flowers above the shadow set seed."
+  } else {
+    "Each golden pod is a seed. The vines with the most will fill next year's pots."
+  }
+}
+
+fn neediest(garden: Garden) -> Vine? {
+  first_that_is(garden, :straying) else first_that_is(garden, :searching)
+}
+
+fn first_that_is(garden: Garden, activity: Activity) -> Vine? {
+  garden.balcony.vines.first_where(
+    vine => growth.activity(vine, garden.balcony.supports) == activity
+  )
+}
