@@ -7,7 +7,7 @@
   --radius: 10px;
 }
 
-body, .game { background: #faf4e8; }
+html, body, .game { background: #faf4e8; }
 
 /* The page is as wide as it can be while the whole balcony fits in the window's height. */
 .game {

@@ -3,6 +3,7 @@ import widgets/tooltips
 import ./advice
 import ./cards { VineCards }
 import ./daybar { DayBar }
+import ./harvest_panel { HarvestPanel }
 import ./play
 import ./stage { Stage }
 import ./toolbar { Toolbar }
@@ -19,7 +20,7 @@ view Page() {
       <Toolbar/>
       <Advice/>
     </div>
-    <VineCards/>
+    if play.garden.is_over() { <HarvestPanel/> } else { <VineCards/> }
     <toasts.ToastList/>
     <tooltips.Tooltips/>
   </main>

@@ -24,7 +24,7 @@ pub view DayBar() {
     >
       <Icon name={icons.fast_forward}/>
     </button>
-    <button class="primary" on.click={play.toggle_growing()}>
+    <button class="primary" disabled={play.garden.is_over()} on.click={play.toggle_growing()}>
       if play.is_growing {
         <Icon name={icons.pause}/>
         "Pause"

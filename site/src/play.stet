@@ -49,6 +49,11 @@ pub fn water(pots: [Pot]) {
   save()
 }
 
+pub fn replant() {
+  @garden.replant()
+  save()
+}
+
 pub fn pause() {
   if not @is_growing { return }
   @is_growing = false

@@ -16,6 +16,22 @@ pub fn sown_with(seeds: [Seed]) -> Garden {
   spring(1, balcony, Garden(1).shadow, [])
 }
 
+// A garden one tick before its harvest, whose vines have these many seeds and one unripe flower.
+pub fn with_seeds(counts: [Int]) -> Garden {
+  var garden = Garden(1)
+  for index, count in counts {
+    for joint in 1..=count { garden.balcony.bloom(index, joint) }
+  }
+
+  no_shadow = Shadow { edge: [Point(0.0, 0.0), Point(wall.width, 0.0)] }
+  for _ in 0..vine.ripening_ticks { garden.balcony.shine(no_shadow) }
+
+  for index in 0..counts.size { garden.balcony.bloom(index, 0) }
+
+  garden.age = calendar.season_end - 1
+  garden
+}
+
 // A support that goes from a pot to the top of the wall.
 pub fn tall(material: Material, pot: Pot) -> Support {
   root = wall.root_of(pot)
