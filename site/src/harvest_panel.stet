@@ -35,10 +35,10 @@ fn verdict(rows: [Yield]) -> Text {
   names = wording.listed(leaders.map(family => "the {family.label.lower_ascii()}"))
   if most == wall.pot_count { return "The whole balcony belongs to {names}." }
   if rows.all(row => leaders.has(row.family)) and leaders.size > 1 {
-    return "Your trellis kept the families in balance."
+    return "Next year, the families have equal shares."
   }
 
-  "Your trellis favored {names}."
+  "Next year, the most pots go to {names}."
 }
 
 pub view HarvestPanel() {

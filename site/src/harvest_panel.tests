@@ -4,16 +4,16 @@ import ./rules/garden { grow_days, with_seeds, with_trellis }
 
 test "the harvest shares out the pots, and sowing fills them under the same trellis"
     with test_tabs {
-  tab = open_game(garden: with_seeds([4, 0, 9, 0, 7, 1]))
+  tab = open_game(garden: with_seeds([5, 0, 9, 0, 7, 1]))
   expect tab.texts(css(".seeds"))
-    == ["4 seeds", "0 seeds", "9 seeds", "0 seeds", "7 seeds", "1 seed"]
-  expect tab.texts(css(".seed-total")) == ["21 seeds"]
+    == ["5 seeds", "0 seeds", "9 seeds", "0 seeds", "7 seeds", "1 seed"]
+  expect tab.texts(css(".seed-total")) == ["22 seeds"]
   tab.click("Go on")
   wait(1s)
-  expect tab.is_visible("A harvest of 21 seeds") and tab.is_disabled("Grow a day")
-  expect tab.is_visible("Your trellis favored the honeysuckle.")
+  expect tab.is_visible("A harvest of 22 seeds") and tab.is_disabled("Grow a day")
+  expect tab.is_visible("Next year, the most pots go to the honeysuckle.")
   expect tab.texts(css(".harvest td")) == [
-    "3 Honeysuckle", "9", "3", "5 Runner bean", "7", "2", "1 Morning glory", "4", "1",
+    "3 Honeysuckle", "9", "3", "5 Runner bean", "7", "2", "1 Morning glory", "5", "1",
     "6 Snake gourd", "1", "0", "2 Sweet pea", "0", "0", "4 Passionflower", "0", "0",
   ]
 
@@ -43,5 +43,5 @@ fn verdict_for(peas: Int, beans: Int) -> Text {
 }
 
 expect verdict_for(0, 6) == "The whole balcony belongs to the runner bean."
-expect verdict_for(3, 3) == "Your trellis kept the families in balance."
-expect verdict_for(1, 0) == "Your trellis favored the sweet pea."
+expect verdict_for(3, 3) == "Next year, the families have equal shares."
+expect verdict_for(1, 0) == "Next year, the most pots go to the sweet pea."

@@ -6,8 +6,8 @@ import ./genes { Genes }
 import ./vine { Vine }
 import ./wall { Pot, pot_count }
 
-// How many pots each vine gets. Each pot in turn goes to the vine that would then have the most
-// seeds per pot, which is D'Hondt's way of sharing seats. A tie goes to the one with fewer pots.
+// How many pots each vine gets. Each pot in turn goes to the vine with the best bid, and a tie goes
+// to the one with fewer pots.
 pub fn share_pots(seed_counts: [Size]) -> List<Int> {
   claim result.size == seed_counts.size
   claim every i, pots in result { 0 <= pots <= seed_counts[i] }
@@ -24,8 +24,12 @@ pub fn share_pots(seed_counts: [Size]) -> List<Int> {
 
 fn next_winner(seed_counts: [Size], shares: [Int]) -> Int? {
   with_seeds_left = List.filled_by(shares.size, i => i).filter(i => shares[i] < seed_counts[i])
-  with_seeds_left.min_by(i => (-F64(seed_counts[i]) / F64(shares[i] + 1), shares[i]))
+  with_seeds_left.min_by(i => (-bid(seed_counts[i], shares[i]), shares[i]))
 }
+
+// This is D'Hondt's way of sharing seats, but with the seeds squared. Otherwise a vine would need
+// twice another's seeds to take its pot, and on a fair trellis nothing would ever change.
+fn bid(seeds: Size, pots: Int) -> F64 { F64(seeds) * F64(seeds) / F64(pots + 1) }
 
 pub fn pots_won(vines: [Vine]) -> List<Int> { share_pots(vines.map(vine => vine.seed_count())) }
 

@@ -18,9 +18,10 @@ fn sown_after(ripe: [Int]) -> List<(Int, Family)> {
 
 expect share_pots([]) == []
 expect share_pots([5, 5, 5, 5, 5, 5]) == [1, 1, 1, 1, 1, 1]
-expect share_pots([30, 0, 20, 10, 1, 0]) == [3, 0, 2, 1, 0, 0]
-expect share_pots([10, 5, 5, 5, 5, 5]) == [1, 1, 1, 1, 1, 1]
-expect share_pots([11, 6, 6, 6, 6, 5]) == [2, 1, 1, 1, 1, 0]
+expect share_pots([30, 0, 20, 10, 1, 0]) == [4, 0, 2, 0, 0, 0]
+expect share_pots([7, 5, 5, 5, 5, 5]) == [1, 1, 1, 1, 1, 1]
+expect share_pots([9, 7, 7, 7, 7, 6]) == [2, 1, 1, 1, 1, 0]
+expect share_pots([10, 5, 5, 5]) == [3, 1, 1, 1]
 
 test "a vine with more seeds never gets fewer pots" (counts: [u8; 6]) {
   shares = share_pots(counts.map(count => Size(count)))
@@ -36,7 +37,7 @@ test "two seeds fill only two pots" {
 }
 
 test "a family keeps its own pot, and spreads to the nearest empty ones" {
-  expect sown_after([9, 4, 0, 0, 7, 0]) == [
+  expect sown_after([9, 5, 0, 0, 7, 0]) == [
     (0, :morning_glory), (1, :sweet_pea), (2, :morning_glory), (3, :runner_bean),
     (4, :runner_bean), (5, :morning_glory),
   ]
