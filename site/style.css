@@ -32,7 +32,7 @@ html, body, .game { background: #faf4e8; }
 
 .advice { margin: 0; font: italic 1.1rem/1.35 var(--font-heading); color: #3c4a2e; }
 
-h1 { margin: 0 auto 0 0; font-size: clamp(1.3rem, 5vw, 1.8rem); font-style: italic; color: #24512b; }
+h1 { margin: 0; font-size: clamp(1.3rem, 5vw, 1.8rem); font-style: italic; color: #24512b; }
 
 @media (max-width: 900px) {
   .game { grid-template-columns: minmax(0, 1fr); padding-inline: 0.5rem; }

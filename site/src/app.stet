@@ -3,6 +3,7 @@ import widgets/tooltips
 import ./advice
 import ./cards { VineCards }
 import ./daybar { DayBar }
+import ./extras { Extras }
 import ./harvest_panel { HarvestPanel }
 import ./play
 import ./stage { Stage }
@@ -13,6 +14,7 @@ view Page() {
   <main class="light game">
     <header>
       <h1>"Climbers on a String"</h1>
+      <Extras/>
       <DayBar/>
     </header>
     <div class="workspace">

@@ -1,0 +1,1 @@
+.bouquet { display: inline-flex; gap: 2px; vertical-align: middle; }

@@ -1,0 +1,50 @@
+// The record of past years, in which the trellis's selecting shows.
+import fields
+import extra/data_table { column }
+import ./flower_icon { FlowerIcon }
+import ./rules/garden { PastYear }
+
+pub data Entry { year: Int, reach: F64, grip: F64, seeds: Int }
+pub Entry is fields.Fields
+
+fn entry(year: Int, past: PastYear) -> Entry {
+  count = F64(past.vines.size)
+  Entry {
+    year,
+    reach: F64(past.vines.sum(vine => Int(vine.genes.reach))) / count,
+    grip: F64(past.vines.sum(vine => Int(vine.genes.grip))) / count,
+    seeds: past.vines.sum(vine => vine.seeds),
+  }
+}
+
+pub view Almanac(years: List<PastYear>) {
+  live entries = List.filled_by(years.size, i => entry(i + 1, years[i]))
+  live columns = [
+    column("year", "Year"),
+    column("vines", "Vines", sortable: false, has_data: false),
+    column("reach", "Mean reach", numeric: true),
+    column("grip", "Mean grip", numeric: true),
+    column("seeds", "Seeds", numeric: true),
+  ]
+  live table = data_table.table(@entries, row => "{row.year}", @columns)
+
+  <data_table.Table
+    table={@table}
+    label="Past years"
+    empty="Your first year goes here once you've sown its seeds."
+  >
+    view cell(row, field) {
+      match field {
+        "vines" => <span class="bouquet">
+          for i, vine in years[row.year - 1].vines key i {
+            <FlowerIcon family={vine.genes.family}/>
+          }
+        </span>
+        "reach" => "{row.reach.to_fixed(0)} cm"
+        "grip" => "{row.grip.to_fixed(1)}"
+        else => "{@table.cell_text(row, field)}"
+      }
+    }
+  </data_table.Table>
+  if @table.page_count > 1 { <data_table.Footer table={@table}/> }
+}
