@@ -1,7 +1,10 @@
+import widgets/dialog
+import widgets/shortcuts
 import widgets/toasts
 import widgets/tooltips
 import ./advice
 import ./cards { VineCards }
+import ./commands
 import ./daybar { DayBar }
 import ./extras { Extras }
 import ./harvest_panel { HarvestPanel }
@@ -10,8 +13,15 @@ import ./stage { Stage }
 import ./toolbar { Toolbar }
 import ./tools
 
+claim before play.start_over() { dialog.confirm returned true }
+
 view Page() {
-  <main class="light game">
+  var keys = shortcuts.Listener()
+
+  <main
+    class="light game"
+    on.keydown={if @keys.press(event, commands.all) is some(shortcut) { commands.run(shortcut) }}
+  >
     <header>
       <h1>"Climbers on a String"</h1>
       <Extras/>
@@ -23,6 +33,7 @@ view Page() {
       <Advice/>
     </div>
     if play.garden.is_over() { <HarvestPanel/> } else { <VineCards/> }
+    <dialog.ConfirmDialog/>
     <toasts.ToastList/>
     <tooltips.Tooltips/>
   </main>

@@ -51,3 +51,8 @@ test "a saved garden whose vines hold what they can't grip is refused" {
   tab.reload()
   expect date(tab) == "Year 1 · Day 1 of 10"
 }
+
+test "random use never breaks the page" {
+  set_time_limit(120s)
+  open_game(garden: played_for(2)).run_random_steps(40)
+}

@@ -54,6 +54,11 @@ pub fn replant() {
   save()
 }
 
+pub fn start_over() {
+  @garden = fresh_garden()
+  save()
+}
+
 pub fn pause() {
   if not @is_growing { return }
   @is_growing = false

@@ -1,0 +1,22 @@
+pub view Help() {
+  <dl>
+    <dt>"Lead the vines into the sun"</dt>
+    <dd>
+      "The houses across the street shade the lower wall. Only a flower that's above their shadow ripens a seed, and you have ten days."
+    </dd>
+    <dt>"Put a support where a tip will touch it"</dt>
+    <dd>
+      "Drag on the wall, or click at each end. You get three a day. A dotted ring shows where a tip circles, and a fainter one where it's heading. A vine follows what it catches to the end, and then searches again."
+    </dd>
+    <dt>"Match the habit"</dt>
+    <dd>
+      "Twiners wind up poles, and need a slope of 30° or more. Tendrils take strings, even level ones. With grip 4 either can use a cane, and with grip 7 the other's support too."
+    </dd>
+    <dt>"Water them"</dt>
+    <dd>"Click a pot to fill it for three days. A dry vine waits, and doesn't die."</dd>
+    <dt>"See who comes back"</dt>
+    <dd>
+      "The vines with the most seeds fill next year's pots, and pass on their reach and grip with small changes. A long reach crosses gaps but flowers less often. A strong grip holds more, but climbs more slowly."
+    </dd>
+  </dl>
+}
