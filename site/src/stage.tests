@@ -1,5 +1,6 @@
 import test_tabs { css, wait }
 import ./helpers { allowance, canvas, click_at, color_at, drag, move_to, open_game, saved_garden }
+import ./rules/garden { Garden }
 
 with test_tabs
 
@@ -96,4 +97,25 @@ test "a ring turns green for a pole that its twiner can grip, but not for a leve
   (lit_red, lit_green, _) = color_at(tab, (35, 38))
   expect lit_green > lit_red + 40
   expect allowance(tab) == "3 of 3 left today"
+}
+
+test "night falls at the end of a day, unless motion is to be reduced" {
+  tab = open_game()
+  tab.click("Grow a day")
+  wait(5500ms)
+  tab.click("Pause")
+  expect color_at(tab, (100, 170)).0 < 110
+  tab.set_reduced_motion(true)
+  expect color_at(tab, (100, 170)).0 > 240
+}
+
+test "the wall is drawn in sunlight just where the rules have it" {
+  garden = Garden(1)
+  tab = open_game(garden: garden)
+  for x in [30, 84, 184, 309] {
+    for y in [100, 112, 121, 135] {
+      (red, _, blue) = color_at(tab, (x, y))
+      expect (red > blue + 40) == garden.shadow.is_sunlit(Point(F64(x), F64(y)))
+    }
+  }
 }

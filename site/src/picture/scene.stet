@@ -1,15 +1,19 @@
 // Puts the whole picture together, from back to front.
 import browser
+import ../rules/calendar
 import ../rules/garden { Garden }
 import ../rules/genes { Family }
 import ../rules/shadow { Shadow }
+import ../rules/wall
 import ./backdrop
 import ./brush { Pen }
 import ./frame
 import ./guides { Aim }
 import ./looks { Stencils }
+import ./night
 import ./plants
 import ./pots
+import ./wildlife
 
 const widest_canvas = 2000
 
@@ -27,11 +31,20 @@ pub fn Scene.on(canvas: HTMLCanvasElement) -> Scene? {
 }
 
 pub fn Scene.draw(edit self, garden: Garden, aim: Aim) {
+  is_calm = Window.matches_media("(prefers-reduced-motion: reduce)")
+  seconds = if is_calm { 0.0 } else { F64(garden.clock) / F64(calendar.ticks_per_second) }
+  dark = if is_calm { 0.0 } else { night.darkness(calendar.time_of_day(garden.age)) }
+
   @match_screen()
   @draw_backdrop(garden.shadow)
   frame.fit(@pen)
+  night.draw_behind(@pen, garden.shadow.edge, dark)
+  wildlife.draw_swifts(@pen, seconds)
+  wildlife.draw_cat(@pen, aim.pointer else wall.root_of(4), seconds)
   plants.draw(@pen, garden, @stencils)
   pots.draw(@pen, garden, @stencils)
+  if dark < 0.5 { wildlife.draw_bees(@pen, garden, seconds) }
+  night.draw_over(@pen, dark)
   guides.draw(@pen, garden, aim)
 }
 
