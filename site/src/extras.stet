@@ -6,6 +6,7 @@ import widgets/menus
 import widgets/shortcuts
 import ./almanac { Almanac }
 import ./commands
+import ./effects
 import ./help { Help }
 import ./play
 import ./tools
@@ -35,6 +36,9 @@ pub view Extras() {
     </button>
     <menus.Menu class="icon ghost" aria-label="More">
       view label() { <Icon name={icons.ellipsis}/> }
+      <menus.MenuItem on.click={effects.toggle_sound()}>
+        if effects.has_sound { "Turn the sound off" } else { "Turn the sound on" }
+      </menus.MenuItem>
       <menus.MenuItem on.click={save_picture()}>"Save a picture"</menus.MenuItem>
       <menus.MenuItem on.click={ask_to_start_over()}>"Start a new balcony"</menus.MenuItem>
     </menus.Menu>

@@ -38,3 +38,12 @@ test "a picture of the balcony can be saved" {
   wait(1s)
   expect tab.downloads().map(file => file.name) == ["balcony-year-1.png"]
 }
+
+test "the sound is off until it's turned on, and playing a note doesn't fail" {
+  tab = open_game()
+  tab.click("More")
+  tab.click("Turn the sound on")
+  tab.click("Water all")
+  tab.click("More")
+  expect tab.is_visible("Turn the sound off")
+}

@@ -1,8 +1,10 @@
 // The game that's being played, and the passing of its time.
 import storage
 import widgets/toasts
+import ./effects
 import ./rules/calendar
 import ./rules/garden { Garden, Refusal }
+import ./rules/news
 import ./rules/support { Support }
 import ./rules/wall { Pot }
 import ./wording
@@ -44,8 +46,7 @@ pub fn remove(support_id: Int) {
 }
 
 pub fn water(pots: [Pot]) {
-  for pot in pots { @garden.pour(pot) }
-
+  with_news(() => for pot in pots { @garden.pour(pot) })
   save()
 }
 
@@ -77,14 +78,20 @@ task keep_time {
     now = await Window.next_frame()
     unspent_ms += min(now - last_frame, longest_frame_ms)
     last_frame = now
-    while unspent_ms >= tick_ms {
-      unspent_ms -= tick_ms
-      tick()
-    }
+    ticks = (unspent_ms / tick_ms).floor()
+    unspent_ms -= ticks * tick_ms
+    with_news(() => for _ in 0..ticks.to_int_clamped() { tick() })
   }
 }
 
+fn with_news(change: fn()) {
+  before = news.glance(@garden)
+  change()
+  for item in news.since(before, @garden) { effects.announce(item) }
+}
+
 fn tick() {
+  effects.tick()
   if not @is_growing { return @garden.sway() }
   for _ in 0..(if @is_fast { fast_ticks } else { 1 }) {
     @garden.grow()

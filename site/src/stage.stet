@@ -1,5 +1,6 @@
 // The canvas, which turns the pointer and the keys into uses of a tool.
 import browser
+import ./effects
 import ./picture/frame
 import ./picture/guides { Aim }
 import ./picture/scene { Scene }
@@ -74,7 +75,7 @@ fn animate(canvas: HTMLCanvasElement) {
   loop {
     material = if tools.tool is :build(chosen) { some(chosen) } else { none }
     aim = Aim { material, pointer: tools.pointer, draft: tools.draft, doomed: tools.doomed }
-    scene.draw(play.garden, aim)
+    scene.draw(play.garden, aim, effects.showing)
     _ = await Window.next_frame()
   }
 }

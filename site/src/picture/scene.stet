@@ -13,13 +13,14 @@ import ./looks { Stencils }
 import ./night
 import ./plants
 import ./pots
+import ./sparkles { Sparkle }
 import ./wildlife
 
 const widest_canvas = 2000
 
 // The backdrop is painted on a canvas of its own, and again only when its size or shadow changes.
 pub type Scene {
-  pub readonly pen: Pen,
+  pen: Pen,
   backdrop_pen: Pen,
   stencils: List<Stencils>,
   painted_shadow: Shadow? = none,
@@ -30,7 +31,7 @@ pub fn Scene.on(canvas: HTMLCanvasElement) -> Scene? {
   Scene { pen: try canvas.get_context("2d"), backdrop_pen, stencils: Family.all.map(Stencils.new) }
 }
 
-pub fn Scene.draw(edit self, garden: Garden, aim: Aim) {
+pub fn Scene.draw(edit self, garden: Garden, aim: Aim, showing: [Sparkle]) {
   is_calm = Window.matches_media("(prefers-reduced-motion: reduce)")
   seconds = if is_calm { 0.0 } else { F64(garden.clock) / F64(calendar.ticks_per_second) }
   dark = if is_calm { 0.0 } else { night.darkness(calendar.time_of_day(garden.age)) }
@@ -45,6 +46,8 @@ pub fn Scene.draw(edit self, garden: Garden, aim: Aim) {
   pots.draw(@pen, garden, @stencils)
   if dark < 0.5 { wildlife.draw_bees(@pen, garden, seconds) }
   night.draw_over(@pen, dark)
+  for sparkle in showing { sparkles.draw(@pen, sparkle) }
+
   guides.draw(@pen, garden, aim)
 }
 
