@@ -1,5 +1,5 @@
 // One line about whatever most needs the gardener's attention.
-import ./rules/garden { Garden, supports_per_day }
+import ./rules/garden { Garden }
 import ./rules/growth { Activity }
 import ./rules/support { Support }
 import ./rules/vine { Vine }
@@ -24,8 +24,8 @@ pub fn for_garden(garden: Garden) -> Text {
     return "Nothing will grow in {wording.pots(dry)} without water."
   }
 
-  if garden.year() == 1 and garden.age == 0 and garden.supports_left() == supports_per_day {
-    return "Drag up the wall through a seedling's dotted ring, and watch its tip catch the pole."
+  if garden.is_untouched() {
+    return "Drag up the wall through a seedling's dotted ring, and watch its tip take hold."
   }
 
   if garden.obstacle() is none and neediest(garden) is some(vine) {

@@ -52,8 +52,8 @@ test "dry pots are named until they're watered" {
   tab = open_game(garden: garden)
   tab.click("Water pot 5")
   expect tab.texts(css(".doing"))
-    == ["Dry, and not growing", "Dry, and not growing", "Feeling for support"]
+    == ["Dry, and not growing", "Dry, and not growing", "Drooping, with nothing in reach"]
   expect advice(tab) == "Nothing will grow in pots 1 and 2 without water."
   tab.click("Water all")
-  expect tab.texts(css(".doing"))[1] == "Drooping, with nothing to hold"
+  expect tab.texts(css(".doing"))[1] == "Drooping, with nothing in reach"
 }

@@ -30,7 +30,7 @@ test "a year with no seeds can be tried again" with test_tabs {
   var garden = with_trellis([])
   grow_days(edit garden, 10)
   tab = open_game(garden: garden)
-  expect tab.is_visible("No seeds this year")
+  expect tab.is_visible("No seeds this year") and allowance(tab) == "0 of 3 left today"
   tab.click("Try year 1 again")
   expect date(tab) == "Year 1 · Day 1 of 10" and tab.count(css(".vines li")) == 6
 }

@@ -23,7 +23,7 @@ pub var garden = @saved.value else fresh_garden()
 pub var is_growing = false
 pub var is_fast = false
 
-fn fresh_garden() -> Garden { Garden(u32(Random.below(1_000_000_000))) }
+fn fresh_garden() -> Garden { Garden.with_head_start(u32(Random.below(1_000_000_000))) }
 
 fn save() { @saved.set(@garden) }
 

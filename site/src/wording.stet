@@ -22,7 +22,7 @@ pub fn activity(activity: Activity) -> Text {
   match activity {
     :climbing(material) => "Climbing a {material.name}"
     :searching => "Feeling for support"
-    :straying => "Drooping, with nothing to hold"
+    :straying => "Drooping, with nothing in reach"
   }
 }
 

@@ -69,7 +69,7 @@ pub fn placed(pen: Pen, origin: Point, angle: F64, scale: F64, draw: fn()) {
 pub fn label(pen: Pen, text: Str, center: Point, size: F64, color: Str) {
   placed(pen, center, 0.0, size / 20.0, () => {
     pen.scale(1, -1)
-    pen.font = "bold 20px system-ui, sans-serif"
+    pen.font = "italic 600 20px Georgia, 'Liberation Serif', serif"
     pen.text_align = :center
     pen.text_baseline = :middle
     pen.fill_style = color

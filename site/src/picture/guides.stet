@@ -32,12 +32,11 @@ pub fn draw(pen: Pen, garden: Garden, aim: Aim) {
   if aim.pointer is some(at) { draw_cursor(pen, aiming.fixing(at, trellis)) }
 }
 
-// Rings are shown for the vines that could grip the material in hand. One turns green when the
-// support that's being drawn is in its way.
+// The rings ahead are shown only if the vine could grip the material in hand. A ring turns green
+// when the support that's being drawn is in its way.
 fn draw_rings(pen: Pen, vine: Vine, rings: [Ring], aim: Aim) {
-  material = aim.material else return
-  if not vine.genes.suits(material) { return }
-  for ring in rings {
+  is_suited = aim.material is some(material) and vine.genes.suits(material)
+  for ring in rings.filter(ring => ring.is_current or is_suited) {
     brush.trace_path(pen, ring.points)
     pen.close_path()
     if aim.draft is some(draft) and ring.would_catch(draft, vine.genes) {

@@ -10,6 +10,7 @@ import ./looks { Stencils }
 pub fn draw(pen: Pen, garden: Garden, stencils: [Stencils]) {
   for pot in wall.pots {
     brush.placed(pen, wall.root_of(pot), 0.0, 1.0, () => draw_clay(pen))
+    brush.label(pen, "{pot + 1}", wall.root_of(pot).plus(Point(-15.0, -18.0)), 7.5, "#4a4170")
   }
 
   for vine in garden.balcony.vines {

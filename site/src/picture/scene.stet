@@ -9,6 +9,7 @@ import ./backdrop
 import ./brush { Pen }
 import ./frame
 import ./guides { Aim }
+import ./lesson
 import ./looks { Stencils }
 import ./night
 import ./plants
@@ -42,6 +43,7 @@ pub fn Scene.draw(edit self, garden: Garden, aim: Aim, showing: [Sparkle]) {
   night.draw_behind(@pen, garden.shadow.edge, dark)
   wildlife.draw_swifts(@pen, seconds)
   wildlife.draw_cat(@pen, aim.pointer else wall.root_of(4), seconds)
+  if garden.is_untouched() and aim.draft is none { lesson.draw(@pen, seconds) }
   plants.draw(@pen, garden, @stencils)
   pots.draw(@pen, garden, @stencils)
   if dark < 0.5 { wildlife.draw_bees(@pen, garden, seconds) }

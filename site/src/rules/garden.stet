@@ -50,6 +50,20 @@ pub fn Garden.new(luck: u32) -> Garden {
   spring(luck, balcony, Shadow.for_year(1, edit rng), [])
 }
 
+// The two vines with the example supports have already climbed them, and are searching again.
+pub fn Garden.with_head_start(luck: u32) -> Garden {
+  var garden = Garden(luck)
+  while garden.clock < 900 {
+    garden.sway()
+    if garden.clock < 200 or garden.clock % 18 != 0 { continue }
+    for index in [2, 3] {
+      growth.advance(edit garden.balcony, index, garden.clock, true)
+    }
+  }
+
+  garden
+}
+
 // A season begins with seedlings that have just come up.
 fn spring(
   luck: u32,
@@ -64,12 +78,17 @@ fn spring(
 
 pub fn Garden.year(self) -> Int { @past_years.size + 1 }
 
+pub fn Garden.is_untouched(self) -> Bool {
+  @year() == 1 and @age == 0 and @balcony.next_support_id == @first_id_today
+}
+
 pub fn Garden.is_over(self) -> Bool { @age == calendar.season_end }
 
 pub fn Garden.seed_count(self) -> Int { @balcony.vines.sum(vine => vine.seed_count()) }
 
 // Taking down one of today's supports gives it back.
 pub fn Garden.supports_left(self) -> Int {
+  if @is_over() { return 0 }
   supports_per_day - @balcony.supports.count((id, _) => id >= @first_id_today)
 }
 

@@ -107,3 +107,10 @@ test "a season can't be replanted until it's over" {
   garden.replant()
   expect garden == before
 }
+
+test "the first screen shows both habits climbing, and no seed yet" {
+  garden = Garden.with_head_start(u32(each(0..30)))
+  expect garden.is_untouched() and garden.seed_count() == 0
+  expect garden.balcony.vines.filter(vine => vine.anchor() > 30).map(vine => Int(vine.pot))
+    == [2, 3]
+}

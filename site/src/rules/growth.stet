@@ -9,7 +9,7 @@ import ./support { Material, Support }
 import ./vine { Vine, segment_length }
 import ./wall
 
-const seedling_segments = 10
+const seedling_segments = 14
 const first_flowering_joint = 24
 
 // A flower opens this many joints behind the tip.
@@ -43,8 +43,12 @@ fn joints_between_flowers(genes: Genes) -> Int { 2 + genes.reach / 8 }
 pub fn sprout(edit balcony: Balcony, index: Int) {
   claim balcony.has_no_new_seed(old balcony) and identical(balcony.supports, old balcony.supports)
 
-  for _ in 0..seedling_segments {
-    balcony.extend(index, balcony.vines[index].tip().at.plus(Point(0.0, 0.5)))
+  genes = balcony.vines[index].genes
+  phase = shoot.phase_at(balcony.vines[index], 0)
+  count = min(seedling_segments, shoot.longest(genes))
+  for offset in 0..count {
+    step = shoot.segment(genes, phase, offset, count)
+    balcony.extend(index, balcony.vines[index].tip().at.plus(step))
   }
 }
 
