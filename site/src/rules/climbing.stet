@@ -9,6 +9,9 @@ import ./wall
 
 const joints_between_tendrils = 4
 
+// A tip that's this near the end of a support has finished it, and touches whatever is tied there.
+const end_margin = 1.5
+
 // A vine returns to a support that it has climbed only if this much of it lies ahead.
 const worth_climbing_again = 20.0
 
@@ -32,10 +35,11 @@ pub fn Track.along(self, at: Point) -> F64 { at.minus(@start).dot(@forward) }
 fn Track.room_after(self, at: Point) -> F64 { @length - @along(at) }
 
 // A twiner winds close around its support, and more tightly if its grip is strong. A vine with
-// tendrils weaves loosely across it.
+// tendrils weaves loosely across it. Both close in on the nail at its end.
 fn Track.path_at(self, along: F64, genes: Genes) -> Point {
   (swing, pitch) = if genes.twines() { (1.1, 22.0 - F64(genes.grip)) } else { (2.8, 24.0) }
-  offset = (@radius + swing) * (along / pitch * tau).sin()
+  taper = ((@length - along - 2.0) / 8.0).clamp(0.0, 1.0)
+  offset = taper * (@radius + swing) * (along / pitch * tau).sin()
   @start.plus(@forward.times(along)).plus(@forward.turned_right().times(offset))
 }
 
@@ -52,7 +56,7 @@ pub fn track_of(vine: Vine, supports: Map<Int, Support>) -> Track? {
   hold = try anchor.hold
   track = Track(try supports.get(hold.support_id), hold)
   free = vine.free_segments()
-  has_room = track.room_after(anchor.at) > F64(free + 1) * segment_length
+  has_room = track.room_after(anchor.at) > end_margin
   most_free = if vine.genes.twines() { 1 } else { 2 * joints_between_tendrils }
   if has_room and free <= most_free { track } else { none }
 }
@@ -60,7 +64,9 @@ pub fn track_of(vine: Vine, supports: Map<Int, Support>) -> Track? {
 // What the tip would take hold of, where it is now.
 pub fn next_hold(vine: Vine, supports: Map<Int, Support>) -> Hold? {
   track = track_of(vine, supports) else return best_find(vine, supports)?.hold
-  is_due = vine.genes.twines() or vine.free_segments() >= joints_between_tendrils
+  is_due = vine.genes.twines()
+    or vine.free_segments() >= joints_between_tendrils
+    or track.room_after(vine.tip().at) <= end_margin
   if is_due { track.hold } else { none }
 }
 
@@ -70,8 +76,11 @@ fn best_find(vine: Vine, supports: Map<Int, Support>) -> Track? {
   var finds = List<Track>()
   for support_id, support in supports {
     if not support.touches(tip) { continue }
-    track = Track(support, Hold { support_id, way: way_along(support, tip) })
-    if may_hold(vine.genes, tip, track.hold, supports) and is_worth_taking(vine, track) {
+    is_new = not vine.joints.any(joint => joint.holds(support_id))
+    way = way_along(support, tip, is_new and not vine.genes.twines())
+    track = Track(support, Hold { support_id, way })
+    if may_hold(vine.genes, tip, track.hold, supports)
+        and (is_new or is_worth_retaking(vine, track)) {
       finds.push(track)
     }
   }
@@ -79,14 +88,15 @@ fn best_find(vine: Vine, supports: Map<Int, Support>) -> Track? {
   finds.max_by(track => track.room_after(tip))
 }
 
-// A vine goes up a steep support, and along a level one toward its farther end.
-fn way_along(support: Support, tip: Point) -> Way {
+// A vine goes up a steep support, and along a level one toward its farther end. Tendrils can also
+// go down from the very top of one, which lets them follow a garland.
+fn way_along(support: Support, tip: Point, may_descend: Bool) -> Way {
+  if may_descend and tip.distance_to(support.head) <= 2.0 * end_margin { return :to_foot }
   is_head_farther = tip.distance_to(support.head) >= tip.distance_to(support.foot)
   if support.is_steep() or is_head_farther { :to_head } else { :to_foot }
 }
 
 // Without this, a tip would go on catching the end that it has just grown past.
-fn is_worth_taking(vine: Vine, track: Track) -> Bool {
-  if not vine.joints.any(joint => joint.holds(track.hold.support_id)) { return true }
+fn is_worth_retaking(vine: Vine, track: Track) -> Bool {
   shoot.is_overreaching(vine) and track.room_after(vine.tip().at) >= worth_climbing_again
 }

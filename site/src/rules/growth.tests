@@ -53,6 +53,22 @@ test "tendrils follow a level string toward its farther end" {
   for i in 1..holds.size { expect holds[i].at.x < holds[i - 1].at.x - 8.0 }
 }
 
+test "a vine always goes on along a support that's tied to the end of its own" {
+  (family, material, degrees) = each(
+    (Family.honeysuckle, Material.pole, -55.0),
+    (Family.honeysuckle, Material.string, 55.0),
+    (Family.sweet_pea, Material.string, -108.0),
+    (Family.sweet_pea, Material.string, 150.0),
+  )
+  nail = Point(135.0, F64(each(80..104)))
+  end = nail.plus(Point.heading(degrees.to_radians()).times(50.0))
+  var balcony = planted(family, grip: 7)
+  balcony.add(upright(material, 135.0, to: nail.y))
+  balcony.add(Support(material, nail, end))
+  grow(edit balcony, 90)
+  expect balcony.vines[0].joints.any(joint => joint.holds(1) and joint.at.distance_to(end) < 3.0)
+}
+
 test "a vine whose pole is taken falls with every segment, and can climb another" {
   var balcony = planted(:morning_glory)
   balcony.add(upright(:pole, 138.0))
