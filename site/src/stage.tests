@@ -42,6 +42,13 @@ test "two clicks place a support, unless Escape or the shears come between" {
   expect cane.material == :cane and cane.length().is_near(50.0, 1.0)
 }
 
+test "a drag after a stray click begins where the drag does" {
+  tab = open_game()
+  click_at(tab, (20, 150))
+  drag(tab, (60, 40), (60, 100))
+  expect color_at(tab, (60, 70)) == pole_brown and allowance(tab) == "2 of 3 left today"
+}
+
 test "a finger draws a support on a phone, where it could have scrolled the page" {
   tab = open_game()
   tab.resize(390, 500)

@@ -11,7 +11,8 @@ const click_slop = 5.0
 pub type Tool = build(Material) | shears
 
 // A support's first end is `dragging` until the press that chose it is over, and then `pinned`.
-type Gesture = idle | dragging(Point) | pinned(Point)
+// The second click is `finishing`, unless it turns into a drag of its own.
+type Gesture = idle | dragging(Point) | pinned(Point) | finishing(start: Point, pressed: Point)
 
 pub var tool = Tool.build(:pole)
 pub var pointer: Point? = none
@@ -19,7 +20,7 @@ var gesture = Gesture.idle
 
 // The support that would be placed, if the gesture ended now.
 pub live draft: Support? = match (@tool, @gesture) {
-  (:build(material), :dragging(start) | :pinned(start)) =>
+  (:build(material), :dragging(start) | :pinned(start) | :finishing(start, _)) =>
     aiming.draft(material, start, @pointer else start, play.garden.balcony.supports)
   else => none
 }
@@ -37,11 +38,17 @@ pub fn choose(chosen: Tool) {
 
 pub fn cancel() { @gesture = :idle }
 
-pub fn point_at(at: Point?) { @pointer = at }
+pub fn point_at(at: Point?) {
+  @pointer = at
+  if @gesture is :finishing(_, pressed) and pressed.distance_to(at else pressed) >= click_slop {
+    @gesture = :dragging(pressed)
+  }
+}
 
 pub fn press(at: Point) {
   @pointer = at
-  if @tool != :shears and @gesture == :idle { @gesture = :dragging(at) }
+  if @tool == :shears { return }
+  @gesture = if @gesture is :pinned(start) { :finishing(start, at) } else { :dragging(at) }
 }
 
 pub fn release(at: Point) {
@@ -49,7 +56,7 @@ pub fn release(at: Point) {
   match @gesture {
     :idle => if @doomed is some(id) { play.remove(id) }
     :dragging(start) if start.distance_to(at) < click_slop => click(start)
-    :pinned(start) if start.distance_to(at) < click_slop => cancel()
+    :finishing(start, _) if start.distance_to(at) < click_slop => cancel()
     else => {
       if @draft is some(support) { play.place(support) }
       cancel()
