@@ -8,6 +8,7 @@ import ./almanac { Almanac }
 import ./commands
 import ./effects
 import ./help { Help }
+import ./picture/scene
 import ./play
 import ./tools
 
@@ -72,7 +73,7 @@ view Leaflet(title: Str, children: view(), on.close) {
 action save_picture() {
   skip if running
 
-  canvas = document.element("canvas#balcony")
+  canvas = scene.portrait(play.garden) else return
   picture = await canvas.blob("image/png") else return
   Files.download(File([picture], "balcony-year-{play.garden.year()}.png", type: "image/png"))
 }

@@ -75,7 +75,7 @@ fn animate(canvas: HTMLCanvasElement) {
   loop {
     material = if tools.tool is :build(chosen) { some(chosen) } else { none }
     aim = Aim { material, pointer: tools.pointer, draft: tools.draft, doomed: tools.doomed }
-    scene.draw(play.garden, aim, effects.showing)
+    scene.draw(play.garden, aim, effects.showing, play.is_fast)
     _ = await Window.next_frame()
   }
 }

@@ -4,7 +4,6 @@ import ../rules/calendar
 import ../rules/garden { Garden }
 import ../rules/genes { Family }
 import ../rules/shadow { Shadow }
-import ../rules/wall
 import ./backdrop
 import ./brush { Pen }
 import ./frame
@@ -32,29 +31,40 @@ pub fn Scene.on(canvas: HTMLCanvasElement) -> Scene? {
   Scene { pen: try canvas.get_context("2d"), backdrop_pen, stencils: Family.all.map(Stencils.new) }
 }
 
-pub fn Scene.draw(edit self, garden: Garden, aim: Aim, showing: [Sparkle]) {
+pub fn Scene.draw(edit self, garden: Garden, aim: Aim, showing: [Sparkle], is_fast: Bool) {
   is_calm = Window.matches_media("(prefers-reduced-motion: reduce)")
   seconds = if is_calm { 0.0 } else { F64(garden.clock) / F64(calendar.ticks_per_second) }
-  dark = if is_calm { 0.0 } else { night.darkness(calendar.time_of_day(garden.age)) }
 
-  @match_screen()
+  // In a fast day, night would only be a flicker.
+  dark = if is_calm or is_fast { 0.0 } else { night.darkness(calendar.time_of_day(garden.age)) }
+
+  @resize(F64(@pen.canvas.client_width) * window.device_pixel_ratio)
   @draw_backdrop(garden.shadow)
-  frame.fit(@pen)
   night.draw_behind(@pen, garden.shadow.edge, dark)
   wildlife.draw_swifts(@pen, seconds)
-  wildlife.draw_cat(@pen, aim.pointer else wall.root_of(4), seconds)
+  wildlife.draw_cat(@pen, aim.pointer, seconds)
   if garden.is_untouched() and aim.draft is none { lesson.draw(@pen, seconds) }
   plants.draw(@pen, garden, @stencils)
   pots.draw(@pen, garden, @stencils)
   if dark < 0.5 { wildlife.draw_bees(@pen, garden, seconds) }
+  guides.draw(@pen, garden, aim)
   night.draw_over(@pen, dark)
   for sparkle in showing { sparkles.draw(@pen, sparkle) }
-
-  guides.draw(@pen, garden, aim)
 }
 
-fn Scene.match_screen(edit self) {
-  pixels = F64(@pen.canvas.client_width) * window.device_pixel_ratio
+// A large picture to keep, in daylight and with none of the guides.
+pub fn portrait(garden: Garden) -> HTMLCanvasElement? {
+  canvas = document.create_element("canvas")
+  var scene = try Scene.on(canvas)
+  scene.resize(F64(widest_canvas))
+  scene.draw_backdrop(garden.shadow)
+  wildlife.draw_cat(scene.pen, none, 0.0)
+  plants.draw(scene.pen, garden, scene.stencils)
+  pots.draw(scene.pen, garden, scene.stencils)
+  canvas
+}
+
+fn Scene.resize(edit self, pixels: F64) {
   width = pixels.round().to_int_clamped(4, widest_canvas)
   if width == @pen.canvas.width and @painted_shadow is not none { return }
   for canvas in [@pen.canvas, @backdrop_pen.canvas] {
@@ -74,4 +84,5 @@ fn Scene.draw_backdrop(edit self, shadow: Shadow) {
 
   @pen.reset_transform()
   @pen.draw_image(@backdrop_pen.canvas, 0, 0)
+  frame.fit(@pen)
 }

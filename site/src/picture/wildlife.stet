@@ -8,10 +8,10 @@ import ./frame
 
 const fur = "#3c3548"
 
-// The cat sits on the window sill, and watches whatever it's given.
-pub fn draw_cat(pen: Pen, watched: Point, seconds: F64) {
+// The cat sits on the window sill, and watches the pointer.
+pub fn draw_cat(pen: Pen, pointer: Point?, seconds: F64) {
   seat = backdrop.window_center.plus(Point(4.0, -18.7))
-  gaze = Point(0.0, 0.0).toward(watched.minus(seat.plus(Point(0.0, 15.0))), 0.5)
+  gaze = Point(0.0, 0.0).toward((pointer else seat).minus(seat.plus(Point(0.0, 15.0))), 0.5)
   brush.placed(pen, seat, 0.0, 1.0, () => {
     swish = (seconds * 1.3).sin() * 3.0
     pen.begin_path()
