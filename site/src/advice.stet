@@ -1,9 +1,14 @@
 // One line about whatever most needs the gardener's attention.
 import ./rules/garden { Garden }
 import ./rules/growth { Activity }
+import ./rules/shoot
 import ./rules/support { Support }
 import ./rules/vine { Vine }
+import ./rules/wall
 import ./wording
+
+// Above this, a shoot circles too near the roof for another support to help it.
+const highest_helped = wall.height - 45.0
 
 pub const for_shears =
   "Click a support to take it down. Whatever held it lets go, and no stem is cut."
@@ -37,7 +42,7 @@ pub fn for_garden(garden: Garden) -> Text {
   if garden.seed_count() == 0 {
     "Let the days pass, and lead the vines up. Only flowers above the shadow set seed."
   } else {
-    "Each golden pod is a seed. The vines with the most will fill next year's pots."
+    "Each golden pod is a seed. A long, slanting path through the sun ripens the most."
   }
 }
 
@@ -48,5 +53,6 @@ fn neediest(garden: Garden) -> Vine? {
 fn first_that_is(garden: Garden, activity: Activity) -> Vine? {
   garden.balcony.vines.first_where(
     vine => growth.activity(vine, garden.balcony.supports) == activity
+      and vine.joints[shoot.base(vine)].at.y < highest_helped
   )
 }

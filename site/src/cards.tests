@@ -1,7 +1,7 @@
 import test_tabs { css, wait }
 import ./helpers { advice, drag, move_to, open_game }
 import ./rules/balcony { Seed }
-import ./rules/garden { Garden, grow_days, sown_with }
+import ./rules/garden { Garden, grow_days, sown_with, tall }
 
 with test_tabs
 
@@ -56,4 +56,13 @@ test "dry pots are named until they're watered" {
   expect advice(tab) == "Nothing will grow in pots 1 and 2 without water."
   tab.click("Water all")
   expect tab.texts(css(".doing"))[1] == "Drooping, with nothing in reach"
+}
+
+test "a vine that has reached the roof doesn't ask for more" {
+  var garden = sown_with([Seed { pot: 1, genes: Genes { family: :sweet_pea, reach: 30, grip: 1 } }])
+  garden.place(tall(:string, 1))
+  grow_days(edit garden, 4)
+  tab = open_game(garden: garden)
+  expect tab.texts(css(".doing")) == ["Feeling for support"]
+  expect advice(tab).starts_with("Each golden pod is a seed.")
 }
