@@ -1,5 +1,7 @@
+import json
 import test_tabs { css, open_tab, wait }
 import ./helpers { date, open_game, played_for, saved_garden }
+import ./rules/garden { Garden }
 
 with test_tabs
 
@@ -55,4 +57,9 @@ test "a saved garden whose vines hold what they can't grip is refused" {
 test "random use never breaks the page" {
   set_time_limit(120s)
   open_game(garden: played_for(2)).run_random_steps(40)
+}
+
+test "a whole season's garden reads back just as it was saved" {
+  garden = played_for(10)
+  expect json.try_decode<Garden>(json.encode(garden)) == garden
 }

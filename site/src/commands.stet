@@ -6,7 +6,7 @@ import ./tools { Tool }
 
 pub type Shortcut = choose(Tool) | water | grow | fast | cancel
 
-pub const all: List<Command<Shortcut>> = [
+pub live all: List<Command<Shortcut>> = [
   Command { id: :choose(:build(:pole)), label: "Pole", keys: "1" },
   Command { id: :choose(:build(:cane)), label: "Cane", keys: "2" },
   Command { id: :choose(:build(:string)), label: "String", keys: "3" },

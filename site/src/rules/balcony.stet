@@ -43,6 +43,12 @@ pub spec fn Balcony.set_seed_only_in_sun(self, earlier: Balcony, shadow: Shadow)
   }
 }
 
+pub spec fn Balcony.is_seedless(self) -> Bool {
+  every vine in @vines {
+    every joint in vine.joints { not joint.has_seed() }
+  }
+}
+
 spec fn Balcony.has_seed_at(self, v: Int, j: Int) -> Bool {
   0 <= v < @vines.size and 0 <= j < @vines[v].joints.size and @vines[v].joints[j].has_seed()
 }
@@ -51,6 +57,7 @@ pub fn Balcony.new() -> Balcony { Balcony {} }
 
 // Clears away last year's vines. The trellis stays.
 pub fn Balcony.sow(edit self, seeds: [Seed]) {
+  claim @is_seedless()
   claim identical(@supports, old @supports)
 
   @vines = seeds.map(seed => Vine(seed.pot, seed.genes))
@@ -99,7 +106,18 @@ pub fn Balcony.extend(edit self, index: Int, to: Point) {
 }
 
 pub fn Balcony.attach(edit self, index: Int, hold: Hold) {
+  spec before = (old @vines)[index]
   claim @has_no_new_seed(old self)
+
+  // Only the tip can attach, and a free tip that may do so isn't refused.
+  claim every j in 0..before.joints.size - 1 {
+    identical(@vines[index].joints[j], before.joints[j])
+  }
+
+  claim if before.tip().hold is none
+      and vine.may_hold(before.genes, before.tip().at, hold, @supports) {
+    @vines[index].tip().hold == hold
+  }
 
   @vines[index].attach(hold, @supports)
 }

@@ -1,4 +1,7 @@
 // The whole game: a balcony, its days and years, and what the gardener may do in them.
+//
+// The claims about seeds include `Balcony.grew_from`, so they also say that each vine keeps its
+// hand and all of its segments.
 import json { Json }
 import random
 import ./balcony { Balcony, Seed }
@@ -109,6 +112,7 @@ pub fn Garden.place(edit self, support: Support) {
 }
 
 pub fn Garden.remove(edit self, support_id: Int) {
+  claim not @balcony.supports.has(support_id)
   claim @balcony.has_no_new_seed(old @balcony)
 
   @balcony.remove(support_id)
@@ -164,7 +168,10 @@ pub fn Garden.growth_progress(self, vine: Vine) -> F64 {
 // Sows the harvest under the same trellis. If there was none, it's the same year over again.
 pub fn Garden.replant(edit self) {
   claim identical(@balcony.supports, old @balcony.supports)
-  claim if @year() != old @year() {
+  claim if old @is_over() { @balcony.is_seedless() } else { identical(self, old self) }
+  claim if @year() == old @year() {
+    @balcony.vines.map(vine => vine.genes) == (old @balcony.vines).map(vine => vine.genes)
+  } else {
     every child in @balcony.vines {
       any parent in old @balcony.vines { harvest.is_child_of(child.genes, parent) }
     }

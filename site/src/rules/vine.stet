@@ -35,15 +35,21 @@ pub fn may_hold(genes: Genes, at: Point, hold: Hold, supports: Map<Int, Support>
   support.touches(at) and genes.can_grip(support)
 }
 
-pub fn Vine.has_fair_holds(self, supports: Map<Int, Support>) -> Bool {
-  @joints.all(joint => match joint.hold {
-    some(hold) => may_hold(@genes, joint.at, hold, supports)
-    none => true
-  })
+// This spells the rule out again, so that a slip in `may_hold` can't change the claims too.
+pub spec fn Vine.has_fair_holds(self, supports: Map<Int, Support>) -> Bool {
+  every joint in @joints {
+    if joint.hold is some(hold) {
+      supports.get(hold.support_id) is some(support)
+        and support.touches(joint.at)
+        and @genes.can_grip(support)
+    }
+  }
 }
 
 pub spec fn Vine.is_unbroken(self) -> Bool {
-  every i in 1..@joints.size { are_joined(@joints[i - 1].at, @joints[i].at) }
+  every i in 1..@joints.size {
+    @joints[i - 1].at.distance_to(@joints[i].at) <= longest_segment
+  }
 }
 
 // It's the same plant, with the same genes and so the same hand, and it has lost no segment.
@@ -122,6 +128,12 @@ pub fn Vine.bloom(edit self, index: Int) {
 
 // Gives one tick of sunshine to each flower that's out of the shadow.
 pub fn Vine.bask(edit self, shadow: Shadow) {
+  claim @grew_from(old self) and @joints.size == (old @joints).size
+  claim every i, was in old @joints {
+    identical(@joints[i], Joint { ..was, flower: @joints[i].flower })
+      and (@joints[i].flower == was.flower or shadow.is_sunlit(was.at))
+  }
+
   for edit joint in @joints {
     sunshine = joint.flower else continue
     if sunshine < ripening_ticks and shadow.is_sunlit(joint.at) { joint.flower = sunshine + 1 }
