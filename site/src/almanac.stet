@@ -35,6 +35,7 @@ pub view Almanac(years: List<PastYear>) {
   >
     view cell(row, field) {
       match field {
+        "year" => "Year {row.year}"
         "vines" => <span class="bouquet">
           for i, vine in years[row.year - 1].vines key i {
             <FlowerIcon family={vine.genes.family}/>

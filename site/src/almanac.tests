@@ -13,6 +13,6 @@ test "the almanac is empty until a harvest is sown, and then sums up that year" 
   tab.click("Almanac")
 
   // Their reaches were 38, 36, 38, 28, 40 and 42, and their grips 5, 4, 3, 4, 5 and 6.
-  expect tab.texts(css("dialog td")) == ["1", "", "37 cm", "4.5", "22"]
+  expect tab.texts(css("dialog td")) == ["Year 1", "", "37 cm", "4.5", "22"]
   expect tab.count(role(:img, "Sweet pea")) == 1
 }

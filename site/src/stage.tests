@@ -24,7 +24,7 @@ test "a stub and a fourth support are refused, with the reason" {
   drag(tab, (60, 40), (60, 48))
   expect tab.is_visible("That's too short to climb. Drag a little farther.")
   for x in [20, 40, 60, 80] { drag(tab, (x, 100), (x, 150)) }
-  expect tab.is_visible("That's all of today's supports. Grow a day to get three more.")
+  expect tab.is_visible("That's all of today's supports. Each morning brings three more.")
   expect saved_garden(tab).balcony.supports.size == 5
 }
 

@@ -36,9 +36,9 @@ pub fn draw_over(pen: Pen, dark: F64) {
   pen.global_composite_operation = :multiply
   afterglow = 4.0 * dark * (1.0 - dark)
   (red, green, blue) = (
-    255.0 - 165.0 * dark + 50.0 * afterglow,
-    255.0 - 155.0 * dark,
-    255.0 - 95.0 * dark - 35.0 * afterglow,
+    255.0 - 140.0 * dark + 50.0 * afterglow,
+    255.0 - 130.0 * dark,
+    255.0 - 75.0 * dark - 35.0 * afterglow,
   )
   pen.fill_style = "rgb({red} {green} {blue})"
   frame.flood(pen)
