@@ -1,5 +1,5 @@
 import test_tabs { css, wait }
-import ./helpers { allowance, date, open_game, saved_garden }
+import ./helpers { allowance, color_at, date, open_game, saved_garden }
 import ./rules/garden { grow_days, with_seeds, with_trellis }
 
 test "the harvest shares out the pots, and sowing fills them under the same trellis"
@@ -17,7 +17,10 @@ test "the harvest shares out the pots, and sowing fills them under the same trel
     "6 Snake gourd", "1", "0", "2 Sweet pea", "0", "0", "4 Passionflower", "0", "0",
   ]
 
+  // The street has grown, so this spot goes from yellow sunlight to blue shade.
+  expect color_at(tab, (290, 104)).0 > 240
   tab.click("Sow year 2")
+  expect color_at(tab, (290, 104)).0 < 220
   expect date(tab) == "Year 2 · Day 1 of 10" and allowance(tab) == "3 of 3 left today"
   expect tab.texts(css(".vines h2")) == [
     "1 Morning glory", "2 Honeysuckle", "3 Honeysuckle", "4 Runner bean", "5 Runner bean",

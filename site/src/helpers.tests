@@ -26,14 +26,16 @@ pub fn allowance(tab: BrowserTab) -> Text { tab.texts(css(".allowance")).join(""
 
 pub fn advice(tab: BrowserTab) -> Text { tab.texts(css(".advice")).join("") }
 
-// These take a place on the wall, in centimeters.
-fn pixel_of(tab: BrowserTab, place: (Int, Int)) -> (F64, F64) {
+// A place is on the wall, in centimeters.
+fn point_of(place: (Int, Int)) -> Point { Point(F64(place.0), F64(place.1)) }
+
+fn pixel_of(tab: BrowserTab, at: Point) -> (F64, F64) {
   scale = tab.bounding_box(canvas).width / 360.0
-  (F64(place.0 + 20) * scale, F64(246 - place.1) * scale)
+  ((at.x + 20.0) * scale, (246.0 - at.y) * scale)
 }
 
 pub fn move_to(tab: BrowserTab, place: (Int, Int)) {
-  (x, y) = pixel_of(tab, place)
+  (x, y) = pixel_of(tab, point_of(place))
   tab.point_at(canvas, x, y)
 }
 
@@ -48,8 +50,12 @@ pub fn click_at(tab: BrowserTab, place: (Int, Int)) { drag(tab, place, place) }
 
 // The red, green and blue that the next frame has there.
 pub fn color_at(tab: BrowserTab, place: (Int, Int)) -> (Int, Int, Int) {
+  color_at_point(tab, point_of(place))
+}
+
+pub fn color_at_point(tab: BrowserTab, at: Point) -> (Int, Int, Int) {
   wait(250ms)
-  (x, y) = pixel_of(tab, place)
+  (x, y) = pixel_of(tab, at)
   color = tab.color_at(canvas, x, y)
   (color.r, color.g, color.b)
 }

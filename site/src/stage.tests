@@ -1,6 +1,8 @@
 import test_tabs { css, wait }
-import ./helpers { allowance, canvas, click_at, color_at, drag, move_to, open_game, saved_garden }
-import ./rules/garden { Garden }
+import ./helpers {
+  allowance, canvas, click_at, color_at, color_at_point, drag, move_to, open_game, saved_garden,
+}
+import ./rules/garden { Garden, grow_days, tall, with_trellis }
 
 with test_tabs
 
@@ -125,4 +127,31 @@ test "the wall is drawn in sunlight just where the rules have it" {
       expect (red > blue + 40) == garden.shadow.is_sunlit(Point(F64(x), F64(y)))
     }
   }
+}
+
+test "flowers are drawn where the vine has them, and fall with it when its string is cut" {
+  var garden = with_trellis([])
+  garden.place(tall(:string, 3))
+  grow_days(edit garden, 4)
+  tab = open_game(garden: garden)
+  flower_eye = (232, 185, 35)
+  ripe = garden.balcony.vines[3].joints.filter(joint => joint.has_seed())
+  expect ripe.size >= 3
+  for joint in ripe[..3] { expect color_at_point(tab, joint.at) == flower_eye }
+
+  pod_gold = (255, 210, 62)
+  pod_offset = Point(5.5, -4.5)
+  shaded = garden.balcony.vines[3].joints.filter(joint => joint.flower == 0)
+  expect color_at_point(tab, ripe[0].at.plus(pod_offset)) == pod_gold
+  expect color_at_point(tab, shaded[0].at.plus(pod_offset)) != pod_gold
+
+  tab.click("Shears")
+  click_at(tab, (190, 100))
+  wait(4s)
+  for joint in ripe[..3] { expect color_at_point(tab, joint.at) != flower_eye }
+
+  tab.click("Water all")
+  (before, after) = (garden.balcony.vines[3], saved_garden(tab).balcony.vines[3])
+  expect after.joints.all(joint => joint.hold is none and joint.at.y < 60.0)
+  expect after.joints.map(joint => joint.flower) == before.joints.map(joint => joint.flower)
 }

@@ -48,19 +48,22 @@ pub fn draw_leaves(pen: Pen, leaves: [Leaf], family: Family, stencils: Stencils,
 
 // A flower stays small in the shade. In the sun it opens wide, and then hangs out a golden pod.
 pub fn draw_flowers(pen: Pen, vine: Vine, stencils: Stencils, progress: F64) {
+  for joint in vine.joints {
+    if joint.has_seed() { draw_pod(pen, joint.at) }
+  }
+
   for index, joint in vine.joints {
     sunshine = joint.flower else continue
     maturity = ((F64(vine.joints.size - index) + progress - 4.5) / 3.0).clamp(0.1, 1.0)
     size = maturity * (0.5 + 0.6 * F64(sunshine) / F64(ripening_ticks))
     brush.placed(pen, joint.at, scatter(index) * 1.2 - 0.6, size, () => {
-      if joint.has_seed() { draw_pod(pen) }
       draw_flower(pen, vine.genes.family, stencils)
     })
   }
 }
 
-fn draw_pod(pen: Pen) {
-  brush.oval(pen, Point(0.0, -5.8), 1.3, 2.6, "#ffd23e")
+fn draw_pod(pen: Pen, flower: Point) {
+  brush.oval(pen, flower.plus(Point(5.0, -4.0)), 1.4, 2.8, "#ffd23e", tilt: 0.7)
   brush.stroke(pen, "#8a5a10", 0.35)
 }
 

@@ -114,3 +114,26 @@ test "the first screen shows both habits climbing, and no seed yet" {
   expect garden.balcony.vines.filter(vine => vine.anchor() > 30).map(vine => Int(vine.pot))
     == [2, 3]
 }
+
+test "a full pot lasts three days" {
+  var garden = Garden(1)
+  garden.pour(0)
+  grow_days(edit garden, 2, is_watered: false)
+  for _ in 1..ticks_per_day { garden.grow() }
+  expect not garden.is_dry(0)
+  garden.grow()
+  expect garden.is_dry(0)
+}
+
+test "a strong grip climbs more slowly" {
+  var garden = sown_with([
+    Seed { pot: 0, genes: Genes { family: :sweet_pea, reach: 30, grip: 1 } },
+    Seed { pot: 3, genes: Genes { family: :sweet_pea, reach: 30, grip: 7 } },
+  ])
+  for pot in [0, 3] { garden.place(tall(:string, pot)) }
+  for _ in 0..200 { garden.sway() }
+  grow_days(edit garden, 1)
+
+  // Each was 28 cm long, and grew 2 cm in every 15 or 21 of the day's 420 ticks.
+  expect garden.balcony.vines.map(vine => vine.length()) == [84.0, 68.0]
+}
