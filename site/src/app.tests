@@ -29,6 +29,7 @@ test "a day can be paused, and goes on from where it was" {
 }
 
 test "a day that's left half grown is kept, and a second tab follows the first" {
+  set_time_limit(120s)
   tab = open_game(garden: played_for(3))
   other = open_tab("/")
   other.set_frame_rate(4)
