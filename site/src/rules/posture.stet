@@ -9,6 +9,12 @@ import ./wall
 // How many radians a stem bends at each joint, when it's too long to hold itself up.
 const droop_per_joint = 0.34
 
+// How many centimeters a short segment of a slack span gains in a tick.
+const filling_per_tick = 0.1
+
+// A segment that's laid this much longer than it was can't come out shorter by rounding.
+const rounding_margin = 1e-9
+
 // A tip that's following a support keeps still, and any other circles.
 pub fn next_pose(vine: Vine, clock: Int, is_following: Bool) -> List<Point> {
   var pose = vine.joints.map(joint => joint.at)
@@ -31,24 +37,46 @@ fn sag_long_spans(edit pose: [Point], vine: Vine) {
   }
 }
 
-// Lets a rope belly out a little further, unless it's already taut.
-fn sag(edit rope: [Point]) {
+// Lets a rope belly out a little further, unless it's already taut. It's laid out from each end in
+// turn, and the two are spliced at the first segment where they meet without harming it.
+fn sag(edit rope: [Point], filling: F64 = filling_per_tick) {
   last = rope.size - 1
   fall = falling_step(rope[0], rope[last])
-  var moved = rope.map(point => point)
+  lengths = List.filled_by(last, index => rope[index].distance_to(rope[index + 1]))
+  var from_start = rope.map(point => point), from_end = rope.map(point => point)
   for index in 1..last {
     share = F64(index) / F64(last)
     smoothed = rope[index].blend(rope[index - 1].blend(rope[index + 1], 0.5), 0.2)
     fallen = wall.keep_inside(smoothed.plus(fall.times(share * (1.0 - share))))
-    moved[index] = moved[index - 1].toward(fallen, segment_length)
+    from_start[index] = lay(from_start[index - 1], fallen, lengths[index - 1] + filling)
   }
 
   for index in reverse 1..last {
-    moved[index] = moved[index + 1].toward(moved[index], segment_length)
+    from_end[index] = lay(from_end[index + 1], from_start[index], lengths[index] + filling)
   }
 
-  if moved[0].distance_to(moved[1]) > vine.longest_segment { return }
-  for index in 1..last { rope[index] = moved[index] }
+  var is_cramped = false
+  for splice in 0..last {
+    gap = from_start[splice].distance_to(from_end[splice + 1])
+    if gap < min(lengths[splice], vine.shortest_segment) {
+      is_cramped = true
+    } else if gap <= vine.longest_segment {
+      for index in 1..last {
+        rope[index] = if index <= splice { from_start[index] } else { from_end[index] }
+      }
+
+      return
+    }
+  }
+
+  // A straight rope has no room to fill out until it has bowed.
+  if is_cramped and filling > rounding_margin { sag(edit rope, filling: rounding_margin) }
+}
+
+// Lays one segment of a rope toward its goal. A short one opens to its full length if it's pulled.
+fn lay(from: Point, goal: Point, least: F64) -> Point {
+  length = if least >= segment_length { least } else { max(least, from.distance_to(goal)) }
+  wall.stride(from, goal, min(length, segment_length))
 }
 
 // A rope falls away from the line between its ends, so even an upright one bows to a side.
@@ -65,7 +93,8 @@ fn droop(edit pose: [Point], vine: Vine) {
     index = anchor + 1 + offset
     angle = segment_before(vine, index).angle()
     eased = angle + (goal - angle) * 0.07 / (1.0 + F64(offset) / 30.0)
-    pose[index] = wall.keep_inside(pose[index - 1].plus(Point.heading(eased).times(segment_length)))
+    from = pose[index - 1]
+    pose[index] = wall.stride(from, from.plus(Point.heading(eased)), segment_length)
   }
 }
 

@@ -11,6 +11,9 @@ pub const segment_length = 2.0
 // A segment may give this much under the weight of a hanging stem, but no more.
 pub const longest_segment = 2.5
 
+// It may be squeezed this much where a stem piles up, but no more.
+pub const shortest_segment = 1.8
+
 // A flower sets its one seed after this many ticks of sunlight.
 pub const ripening_ticks = 150
 

@@ -26,3 +26,28 @@ pub fn nearest_fixing(point: Point) -> Point {
 pub fn keep_inside(point: Point) -> Point {
   Point(point.x.clamp(0.0, width), point.y.clamp(1.0, height + headroom))
 }
+
+// Goes exactly `length` centimeters toward `goal`, or past it. A step that meets an edge slides
+// along it, since stopping there would crush a stem.
+pub fn stride(from: Point, goal: Point, length: F64) -> Point {
+  distance = from.distance_to(goal)
+  free = if distance < 1e-9 {
+    from.plus(Point(0.0, length))
+  } else {
+    from.blend(goal, length / distance)
+  }
+
+  stopped = keep_inside(free)
+  if stopped == free { return free }
+  step = stopped.minus(from)
+  (to_edge, along) = if stopped.y != free.y {
+    (Point(0.0, step.y), Point(if free.x < from.x { -1.0 } else { 1.0 }, 0.0))
+  } else {
+    (Point(step.x, 0.0), Point(0.0, if free.y < from.y { -1.0 } else { 1.0 }))
+  }
+
+  slide = along.times(max(0.0, length * length - to_edge.dot(to_edge)).sqrt())
+  onward = from.plus(to_edge).plus(slide)
+  is_cornered = keep_inside(onward).minus(onward).dot(along) != 0.0
+  keep_inside(if is_cornered { from.plus(to_edge).minus(slide) } else { onward })
+}
