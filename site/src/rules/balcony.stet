@@ -95,6 +95,7 @@ pub fn Balcony.remove(edit self, id: Int) {
 
 pub fn Balcony.bend(edit self, index: Int, pose: [Point]) {
   claim @has_no_new_seed(old self)
+  claim @vines[index].is_uncrushed_since((old @vines)[index])
 
   @vines[index].bend(pose)
 }

@@ -71,3 +71,14 @@ test "only the flower above the shadow sets a seed" {
   balcony.shine(shadow)
   expect balcony.vines[0].joints.map(joint => joint.has_seed()) == [false, false, true]
 }
+
+test "a stem may be squeezed by a tenth but no more, unless it's the circling shoot" {
+  var balcony = sprouted()
+  is_held = each(true, false)
+  balcony.add(upright(:pole, 36.0))
+  if is_held { grab(edit balcony, 0) }
+  for (y, is_allowed) in [(23.85, true), (23.75, not is_held)] {
+    balcony.bend(0, [Point(35.0, 22.0), Point(35.0, y), Point(35.0, 26.0)])
+    expect (balcony.vines[0].joints[1].at.y == y) == is_allowed
+  }
+}

@@ -1,5 +1,5 @@
 // Works out where a stem's free joints should be one tick from now. This only proposes a pose, and
-// the balcony refuses any that would stretch the stem or move a hold.
+// the balcony refuses any that would stretch or crush the stem, or move a hold.
 import math { pi }
 import ./point { Point }
 import ./shoot

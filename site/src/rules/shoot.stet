@@ -7,6 +7,8 @@ import ./wall
 
 pub const ticks_per_circle = 170
 
+const centimeters_per_segment = segment_length.to_int_clamped()
+
 // These are close enough that no string can slip between two of them, on the widest ring.
 const ring_points = 64
 
@@ -15,7 +17,7 @@ const ring_points = 64
 const viewing_angle = 0.36
 
 // How many segments these genes can hold up.
-pub fn longest(genes: Genes) -> Int { (F64(genes.reach) / segment_length).to_int_clamped() }
+pub fn longest(genes: Genes) -> Int { genes.reach / centimeters_per_segment }
 
 // The index of the joint from which the shoot rises.
 pub fn base(vine: Vine) -> Int {

@@ -3,6 +3,7 @@
 import ./genes { Genes }
 import ./point { Point }
 import ./shadow { Shadow }
+import ./shoot
 import ./support { Support }
 import ./wall { Pot }
 
@@ -55,6 +56,29 @@ pub spec fn Vine.is_unbroken(self) -> Bool {
   }
 }
 
+// The length of the segment that ends at this joint.
+pub spec fn Vine.segment_to(self, index: Int) -> F64 {
+  require 1 <= index < @joints.size
+
+  @joints[index - 1].at.distance_to(@joints[index].at)
+}
+
+// The shoot is what's past the last hold and within reach of the tip. It circles toward us and
+// away, so its segments look shorter than they are.
+pub spec fn Vine.is_in_shoot(self, index: Int) -> Bool {
+  2 * (@joints.size - index) <= @genes.reach
+    and every later in index..@joints.size { @joints[later].hold is none }
+}
+
+// Behind the shoot, no segment has been squeezed below the limit. One that was below it already,
+// such as a bud, is no shorter than it was.
+pub spec fn Vine.is_uncrushed_since(self, earlier: Vine) -> Bool {
+  @joints.size >= earlier.joints.size and every i in 1..earlier.joints.size {
+    length = @segment_to(i)
+    if length < shortest_segment and length < earlier.segment_to(i) { earlier.is_in_shoot(i) }
+  }
+}
+
 // It's the same plant, with the same genes and so the same hand, and it has lost no segment.
 pub spec fn Vine.grew_from(self, earlier: Vine) -> Bool {
   @pot == earlier.pot and @genes == earlier.genes and @joints.size >= earlier.joints.size
@@ -81,7 +105,8 @@ pub fn Vine.anchor(self) -> Int {
 
 pub fn Vine.free_segments(self) -> Int { @joints.size - 1 - @anchor() }
 
-// Whether the joints could move to these places, with the root and every hold staying put.
+// Whether the joints could move to these places, with the root and every hold staying put, and no
+// segment stretched or crushed.
 pub fn Vine.can_bend(self, pose: [Point]) -> Bool {
   claim if result {
     pose.size == @joints.size and every i in 1..pose.size { are_joined(pose[i - 1], pose[i]) }
@@ -91,11 +116,24 @@ pub fn Vine.can_bend(self, pose: [Point]) -> Bool {
     every i, joint in @joints { joint.hold is none or identical(pose[i], joint.at) }
   }
 
+  claim if result { identical(pose[0], @joints[0].at) }
+  claim if result {
+    every i in 1..pose.size {
+      length = pose[i - 1].distance_to(pose[i])
+      if length < shortest_segment and length < @segment_to(i) { @is_in_shoot(i) }
+    }
+  }
+
   if pose.size != @joints.size { return false }
+  base = shoot.base(self)
   for i, joint in @joints {
     is_fixed = i == 0 or joint.hold is not none
     if is_fixed and not pose[i].is_exactly(joint.at) { return false }
-    if i > 0 and not are_joined(pose[i - 1], pose[i]) { return false }
+    if i == 0 { continue }
+    length = pose[i - 1].distance_to(pose[i])
+    if not (length <= longest_segment) { return false }
+    is_crushed = length < shortest_segment and length < @joints[i - 1].at.distance_to(joint.at)
+    if is_crushed and i <= base { return false }
   }
 
   true
