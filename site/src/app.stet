@@ -9,11 +9,15 @@ import ./daybar { DayBar }
 import ./extras { Extras }
 import ./harvest_panel { HarvestPanel }
 import ./play
+import ./rules/balcony { Balcony }
 import ./stage { Stage }
 import ./toolbar { Toolbar }
 import ./tools
 
 claim before play.start_over() { dialog.confirm returned true }
+
+// Nothing takes a support down but the end of a press on the wall. Time and sowing never do.
+claim never uses Balcony.remove except [tools.release]
 
 view Page() {
   var keys = shortcuts.Listener()

@@ -41,6 +41,9 @@ pub fn place(support: Support) {
 }
 
 pub fn remove(support_id: Int) {
+  claim Garden.remove called
+  claim before Garden.remove(_, removed_id) { removed_id == support_id }
+
   @garden.remove(support_id)
   save()
 }

@@ -43,6 +43,37 @@ pub spec fn Balcony.set_seed_only_in_sun(self, earlier: Balcony, shadow: Shadow)
   }
 }
 
+// This support has gone, and no other. Each joint is where it was, with its flower, and has let go
+// if and only if it held this support.
+pub spec fn Balcony.lost_only(self, id: Int, earlier: Balcony) -> Bool {
+  others_stay = every other: Int {
+    other == id or identical(@supports.get(other), earlier.supports.get(other))
+  }
+
+  not @supports.has(id)
+    and others_stay
+    and @grew_from(earlier)
+    and every v, before in earlier.vines {
+      @vines[v].joints.size == before.joints.size and every j, was in before.joints {
+        now = @vines[v].joints[j]
+        identical(now.at, was.at)
+          and now.flower == was.flower
+          and now.hold == (if was.hold?.support_id == id { none } else { was.hold })
+      }
+    }
+}
+
+// This support is new, and the others and the vines are as they were.
+pub spec fn Balcony.gained_only(self, support: Support, earlier: Balcony) -> Bool {
+  id = earlier.next_support_id
+  identical(@vines, earlier.vines)
+    and not earlier.supports.has(id)
+    and identical(@supports.get(id), some(support))
+    and every other: Int {
+      other == id or identical(@supports.get(other), earlier.supports.get(other))
+    }
+}
+
 pub spec fn Balcony.is_seedless(self) -> Bool {
   every vine in @vines {
     every joint in vine.joints { not joint.has_seed() }
@@ -64,30 +95,14 @@ pub fn Balcony.sow(edit self, seeds: [Seed]) {
 }
 
 pub fn Balcony.add(edit self, support: Support) {
-  claim identical(@vines, old @vines)
+  claim @gained_only(support, old self)
 
   @supports[@next_support_id] = support
   @next_support_id += 1
 }
 
 pub fn Balcony.remove(edit self, id: Int) {
-  claim not @supports.has(id)
-  claim every other: Int {
-    other == id or identical(@supports.get(other), (old @supports).get(other))
-  }
-
-  claim @grew_from(old self)
-
-  // Each joint is where it was, with its flower, and has let go if and only if it held this
-  // support.
-  claim every v, before in old @vines {
-    @vines[v].joints.size == before.joints.size and every j, was in before.joints {
-      now = @vines[v].joints[j]
-      identical(now.at, was.at)
-        and now.flower == was.flower
-        and now.hold == (if was.hold?.support_id == id { none } else { was.hold })
-    }
-  }
+  claim @lost_only(id, old self)
 
   @vines = @vines.map(vine => vine.released_from(id))
   _ = @supports.swap_remove(id)

@@ -104,7 +104,13 @@ pub fn Garden.obstacle(self) -> Refusal? {
 
 pub fn Garden.place(edit self, support: Support) {
   claim identical(@balcony.vines, old @balcony.vines)
-  claim if fails { identical(self, old self) }
+  claim if fails { identical(self, old self) } else { @balcony.gained_only(support, old @balcony) }
+  claim identical(self, Garden { ..old self, balcony: @balcony })
+  claim fails
+    == (old @is_over()
+      or old @supports_left() <= 0
+      or (old @balcony.supports).size >= 60
+      or support.length() < 12.0)
 
   if @obstacle() is some(refusal) { fail refusal }
   if support.length() < shortest_support { fail Refusal.too_short }
@@ -112,14 +118,18 @@ pub fn Garden.place(edit self, support: Support) {
 }
 
 pub fn Garden.remove(edit self, support_id: Int) {
-  claim not @balcony.supports.has(support_id)
+  claim @balcony.lost_only(support_id, old @balcony)
   claim @balcony.has_no_new_seed(old @balcony)
+  claim identical(self, Garden { ..old self, balcony: @balcony })
 
   @balcony.remove(support_id)
 }
 
 pub fn Garden.pour(edit self, pot: Pot) {
-  claim identical(@balcony, old @balcony)
+  claim identical(self, Garden { ..old self, water: @water })
+  claim every other in 0..pot_count {
+    @water[other] == (if other == pot { full_pot } else { (old @water)[other] })
+  }
 
   @water[pot] = full_pot
 }

@@ -137,3 +137,26 @@ test "a strong grip climbs more slowly" {
   // Each was 28 cm long, and grew 2 cm in every 15 or 21 of the day's 420 ticks.
   expect garden.balcony.vines.map(vine => vine.length()) == [84.0, 68.0]
 }
+
+test "any one of a dozen supports can be taken down, and the others keep their holds" {
+  var garden = with_trellis([])
+  for day in 0..4 {
+    for pot in 0..3 {
+      garden.place(tall(if day < 2 { :pole } else { :string }, day % 2 * 3 + pot))
+    }
+
+    grow_days(edit garden, 1)
+  }
+
+  before = garden.balcony
+  expect before.vines.all(vine => vine.anchor() > 0)
+  for id in 2..14 {
+    var after = copy garden
+    after.remove(id)
+    expect after.balcony.supports.keys().sorted() == before.supports.keys().filter(key => key != id)
+    for v, vine in after.balcony.vines {
+      expect vine.joints.map(joint => joint.hold)
+        == before.vines[v].joints.map(joint => if joint.holds(id) { none } else { joint.hold })
+    }
+  }
+}
