@@ -5,7 +5,7 @@ import ./genes { Genes }
 import ./point { Point }
 import ./shadow { Shadow }
 import ./support { Support }
-import ./vine { Hold, Vine }
+import ./vine { Hold, Joint, Vine }
 import ./wall { Pot }
 
 pub data Seed { pot: Pot, genes: Genes }
@@ -74,6 +74,20 @@ pub spec fn Balcony.gained_only(self, support: Support, earlier: Balcony) -> Boo
     }
 }
 
+// The supports are as they were, and each vine has kept its hand, its holds and its segments.
+pub spec fn Balcony.is_a_tick_after(self, earlier: Balcony) -> Bool {
+  identical(@supports, earlier.supports)
+    and @vines.size == earlier.vines.size
+    and every v, vine in @vines { vine.is_a_tick_after(earlier.vines[v]) }
+}
+
+// The supports are as they were, and so is every vine but this one.
+pub spec fn Balcony.changed_only(self, index: Int, earlier: Balcony) -> Bool {
+  identical(@supports, earlier.supports)
+    and @vines.size == earlier.vines.size
+    and every v, vine in @vines { v == index or identical(vine, earlier.vines[v]) }
+}
+
 pub spec fn Balcony.is_seedless(self) -> Bool {
   every vine in @vines {
     every joint in vine.joints { not joint.has_seed() }
@@ -109,21 +123,31 @@ pub fn Balcony.remove(edit self, id: Int) {
 }
 
 pub fn Balcony.bend(edit self, index: Int, pose: [Point]) {
-  claim @has_no_new_seed(old self)
-  claim @vines[index].is_uncrushed_since((old @vines)[index])
+  spec before = (old @vines)[index]
+  claim @has_no_new_seed(old self) and @changed_only(index, old self)
+  claim @vines[index].is_a_tick_after(before)
+  claim @vines[index].joints.size == before.joints.size
+  claim every j, was in before.joints { @vines[index].joints[j].hold == was.hold }
 
   @vines[index].bend(pose)
 }
 
 pub fn Balcony.extend(edit self, index: Int, to: Point) {
-  claim @has_no_new_seed(old self)
+  spec before = (old @vines)[index].joints
+  claim @has_no_new_seed(old self) and @changed_only(index, old self)
+  claim every j, joint in @vines[index].joints {
+    identical(joint, if j < before.size { before[j] } else { Joint { at: to } })
+  }
 
   @vines[index].extend(to)
 }
 
 pub fn Balcony.attach(edit self, index: Int, hold: Hold) {
   spec before = (old @vines)[index]
-  claim @has_no_new_seed(old self)
+  claim @has_no_new_seed(old self) and @changed_only(index, old self)
+  claim @vines[index].kept_its_holds(before)
+  claim @vines[index].joints.size == before.joints.size
+  claim every j, was in before.joints { identical(@vines[index].joints[j].at, was.at) }
 
   // Only the tip can attach, and a free tip that may do so isn't refused.
   claim every j in 0..before.joints.size - 1 {
@@ -139,13 +163,16 @@ pub fn Balcony.attach(edit self, index: Int, hold: Hold) {
 }
 
 pub fn Balcony.bloom(edit self, index: Int, joint: Int) {
-  claim @has_no_new_seed(old self)
+  claim @has_no_new_seed(old self) and @changed_only(index, old self)
+  claim @vines[index].has_stem_of((old @vines)[index])
 
   @vines[index].bloom(joint)
 }
 
 pub fn Balcony.shine(edit self, shadow: Shadow) {
   claim @set_seed_only_in_sun(old self, shadow)
+  claim identical(@supports, old @supports)
+  claim every v, vine in @vines { vine.has_stem_of((old @vines)[v]) }
 
   for edit vine in @vines { vine.bask(shadow) }
 }

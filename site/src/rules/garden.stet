@@ -137,6 +137,9 @@ pub fn Garden.pour(edit self, pot: Pot) {
 // A tick in which the day stands still. Stems move and tips take hold, but nothing grows.
 pub fn Garden.sway(edit self) {
   claim @balcony.has_no_new_seed(old @balcony)
+  claim @balcony.is_a_tick_after(old @balcony)
+  claim every v, was in old @balcony.vines { @balcony.vines[v].joints.size == was.joints.size }
+  claim identical(self, Garden { ..old self, balcony: @balcony, clock: @clock })
 
   @clock += 1
   for index in 0..@balcony.vines.size { growth.advance(edit @balcony, index, @clock, false) }
@@ -146,11 +149,24 @@ pub fn Garden.sway(edit self) {
 pub fn Garden.grow(edit self) {
   claim @balcony.set_seed_only_in_sun(old @balcony, @shadow)
   claim calendar.is_daylight(@age) or @balcony.has_no_new_seed(old @balcony)
+  claim @balcony.is_a_tick_after(old @balcony)
+  claim @age == min(old @age + 1, calendar.season_end)
+  claim identical(@shadow, old @shadow) and identical(@past_years, old @past_years)
 
   if @is_over() { return }
   @clock += 1
   @age += 1
   for index in 0..@balcony.vines.size {
+    invariant identical(@balcony.supports, old @balcony.supports)
+    invariant @balcony.has_no_new_seed(old @balcony)
+    invariant every v, was in old @balcony.vines {
+      if v < index {
+        @balcony.vines[v].is_a_tick_after(was)
+      } else {
+        identical(@balcony.vines[v], was)
+      }
+    }
+
     grows = @is_due_to_grow(@balcony.vines[index])
     growth.advance(edit @balcony, index, @clock, grows)
   }

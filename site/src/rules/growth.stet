@@ -54,6 +54,9 @@ pub fn sprout(edit balcony: Balcony, index: Int) {
 
 pub fn advance(edit balcony: Balcony, index: Int, clock: Int, grows: Bool) {
   claim balcony.has_no_new_seed(old balcony)
+  claim balcony.changed_only(index, old balcony)
+  claim balcony.vines[index].is_a_tick_after((old balcony.vines)[index])
+  claim grows or balcony.vines[index].joints.size == (old balcony.vines)[index].joints.size
 
   is_following = climbing.track_of(balcony.vines[index], balcony.supports) is not none
   balcony.bend(index, posture.next_pose(balcony.vines[index], clock, is_following))

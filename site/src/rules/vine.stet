@@ -84,6 +84,31 @@ pub spec fn Vine.grew_from(self, earlier: Vine) -> Bool {
   @pot == earlier.pot and @genes == earlier.genes and @joints.size >= earlier.joints.size
 }
 
+// The root and every hold are where they were, and no joint but the tip has taken a new hold.
+pub spec fn Vine.kept_its_holds(self, earlier: Vine) -> Bool {
+  @joints.size >= earlier.joints.size
+    and identical(@joints[0].at, earlier.joints[0].at)
+    and every j, joint in @joints {
+      if j < earlier.joints.size and earlier.joints[j].hold is not none {
+        joint.hold == earlier.joints[j].hold and identical(joint.at, earlier.joints[j].at)
+      } else {
+        joint.hold is none or j == @joints.size - 1
+      }
+    }
+}
+
+// Nothing but the flowers may differ.
+pub spec fn Vine.has_stem_of(self, earlier: Vine) -> Bool {
+  @joints.size == earlier.joints.size and every j, joint in @joints {
+    identical(joint.at, earlier.joints[j].at) and joint.hold == earlier.joints[j].hold
+  }
+}
+
+// What has to be true of a vine from each tick to the next.
+pub spec fn Vine.is_a_tick_after(self, earlier: Vine) -> Bool {
+  @grew_from(earlier) and @kept_its_holds(earlier) and @is_uncrushed_since(earlier)
+}
+
 fn are_joined(a: Point, b: Point) -> Bool { a.distance_to(b) <= longest_segment }
 
 pub fn Vine.new(pot: Pot, genes: Genes) -> Vine {
