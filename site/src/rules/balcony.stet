@@ -88,6 +88,13 @@ pub spec fn Balcony.changed_only(self, index: Int, earlier: Balcony) -> Bool {
     and every v, vine in @vines { v == index or identical(vine, earlier.vines[v]) }
 }
 
+// There's a vine, and no two share a pot.
+pub spec fn Balcony.is_well_planted(self) -> Bool {
+  @vines.size >= 1 and every later in 0..@vines.size {
+    every earlier in 0..later { @vines[earlier].pot != @vines[later].pot }
+  }
+}
+
 pub spec fn Balcony.is_seedless(self) -> Bool {
   every vine in @vines {
     every joint in vine.joints { not joint.has_seed() }
@@ -103,6 +110,9 @@ pub fn Balcony.new() -> Balcony { Balcony {} }
 // Clears away last year's vines. The trellis stays.
 pub fn Balcony.sow(edit self, seeds: [Seed]) {
   claim @is_seedless()
+  claim @vines.size == seeds.size
+    and every v, seed in seeds { @vines[v].pot == seed.pot and @vines[v].genes == seed.genes }
+
   claim identical(@supports, old @supports)
 
   @vines = seeds.map(seed => Vine(seed.pot, seed.genes))

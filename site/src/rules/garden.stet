@@ -41,6 +41,9 @@ pub type Garden {
   // The supports that were placed today have this id or a later one.
   first_id_today: Int,
 }
+  // allow(slow-guard): With six pots, it's settled by the seventh vine.
+  claim @balcony.is_well_planted()
+  claim @balcony.supports.size <= most_supports
 
 pub Garden is Json
 
@@ -74,6 +77,8 @@ fn spring(
   take shadow: Shadow,
   take past_years: List<PastYear>,
 ) -> Garden {
+  proved require sown.is_well_planted() and sown.supports.size <= most_supports
+
   for index in 0..sown.vines.size { growth.sprout(edit sown, index) }
 
   Garden { luck, first_id_today: sown.next_support_id, balcony: sown, shadow, past_years }
@@ -202,6 +207,16 @@ pub fn Garden.replant(edit self) {
       any parent in old @balcony.vines { harvest.is_child_of(child.genes, parent) }
     }
   }
+
+  // A harvest begins a new year, with a vine for each seed until the pots are full.
+  spec has_harvest = old @is_over() and old @seed_count() > 0
+  claim @past_years.size == (old @past_years).size + (if has_harvest { 1 } else { 0 })
+  claim if has_harvest { @balcony.vines.size == min(6, old @seed_count()) }
+  claim if not has_harvest {
+    @balcony.vines.map(vine => vine.pot) == (old @balcony.vines).map(vine => vine.pot)
+  }
+
+  claim if old @is_over() { @age == 0 }
 
   if not @is_over() { return }
   vines = @balcony.vines

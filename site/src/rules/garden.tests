@@ -160,3 +160,37 @@ test "any one of a dozen supports can be taken down, and the others keep their h
     }
   }
 }
+
+type SeedCount = Int where 0 <= it <= 14
+
+test "any harvest is sown, and each family gets the pots that it won" (counts: [SeedCount; 6]) {
+  var garden = with_seeds(counts.map(count => Int(count)))
+  garden.grow()
+  won = harvest.pots_won(garden.balcony.vines)
+  garden.replant()
+  for i, family in Family.all {
+    expect garden.balcony.vines.count(vine => vine.genes.family == family)
+      == (if counts.all(count => count == 0) { 1 } else { won[i] })
+  }
+}
+
+test "a single seed makes a year of one vine, which can be tried again" {
+  var garden = with_seeds([0, 0, 0, 0, 0, 1])
+  for id in 0..2 { garden.remove(id) }
+
+  for _ in 0..2 {
+    grow_days(edit garden, 10)
+    garden.replant()
+    expect (garden.year(), garden.age) == (2, 0)
+    expect garden.balcony.vines.map(vine => Int(vine.pot)) == [5]
+  }
+}
+
+test "a saved garden is refused if it has no vines, or two in one pot" {
+  garden = Garden(1)
+  saved = json.encode(garden)
+  expect json.try_decode<Garden>(saved) == garden
+  expect json.try_decode<Garden>(saved.replace(`"pot":1`, `"pot":0`)) is none
+  bare = saved.replace(json.encode(garden.balcony), json.encode(Balcony()))
+  expect json.try_decode<Garden>(bare) is none
+}

@@ -46,10 +46,21 @@ pub fn next_seeds(vines: [Vine], edit rng: Rng) -> List<Seed> {
     any parent in vines { is_child_of(seed.genes, parent) }
   }
 
+  claim result.size == min(pot_count, vines.sum(vine => vine.seed_count()))
+  claim every later in 0..result.size {
+    every earlier in 0..later { result[earlier].pot != result[later].pot }
+  }
+
   shares = pots_won(vines)
   var seeds = List<Seed>()
   for sibling in 0..pot_count {
+    invariant seeds.size == shares.sum(share => min(share, sibling))
+
+    proof one_more_round(shares, sibling)
+    spec sown_before = seeds.size
     for i, parent in vines {
+      invariant seeds.size == sown_before + shares[..i].count(share => share > sibling)
+
       if sibling >= shares[i] { continue }
       seed = Seed {
         pot: nearest_empty_pot(parent.pot, seeds),
@@ -63,7 +74,17 @@ pub fn next_seeds(vines: [Vine], edit rng: Rng) -> List<Seed> {
   seeds.sorted_by(seed => seed.pot)
 }
 
+// Each round sows one seed for every parent that has pots left.
+proof fn one_more_round(shares: [Int], round: Int) {
+  claim shares.sum(share => min(share, round + 1))
+    == shares.sum(share => min(share, round)) + shares.count(share => share > round)
+
+  if shares.size > 0 { one_more_round(shares[..shares.size - 1], round) }
+}
+
 fn nearest_empty_pot(home: Pot, sown: [Seed]) -> Pot {
+  claim every seed in sown { seed.pot != result }
+
   empty = wall.pots.filter(pot => not sown.any(seed => seed.pot == pot))
   empty.min_by(pot => (pot - home).abs()) else panic("no more pots are shared out than there are")
 }
