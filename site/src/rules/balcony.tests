@@ -82,3 +82,9 @@ test "a stem may be squeezed by a tenth but no more, unless it's the circling sh
     expect (balcony.vines[0].joints[1].at.y == y) == is_allowed
   }
 }
+
+test "a balcony that was saved with a crushed stem can still be read" {
+  var balcony = sprouted()
+  for _ in 0..40 { balcony.extend(0, Point(35.0, 26.0)) }
+  expect json.try_decode<Balcony>(json.encode(balcony)) == balcony
+}

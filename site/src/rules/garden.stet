@@ -49,6 +49,8 @@ pub Garden is Json
 
 // One of each family, with a pole and a string to show how it's done.
 pub fn Garden.new(luck: u32) -> Garden {
+  claim result.balcony.vines.size == 6 and result.balcony.is_seedless()
+
   var rng = random.new(luck), balcony = Balcony()
   balcony.sow(wall.pots.map(pot => Seed { pot, genes: Genes.founder(Family.all[pot], edit rng) }))
   balcony.add(Support(:pole, Point(145.0, 4.0), Point(140.0, 82.0)))
@@ -58,6 +60,8 @@ pub fn Garden.new(luck: u32) -> Garden {
 
 // The two vines with the example supports have already climbed them, and are searching again.
 pub fn Garden.with_head_start(luck: u32) -> Garden {
+  claim result.balcony.vines.size == 6 and result.balcony.is_seedless()
+
   var garden = Garden(luck)
   while garden.clock < 900 {
     garden.sway()

@@ -58,3 +58,17 @@ pub fn Genes.offspring(self, edit rng: Rng) -> Genes {
     grip: (@grip + rng.below(3) - 1).clamp(1, strongest_grip),
   }
 }
+
+// The claims about holds call `can_grip`, so this says what it means, in the words of the help.
+pub proof fn grips_as_promised(genes: Genes, support: Support) {
+  spec twines = genes.family is :morning_glory | :honeysuckle | :runner_bean
+  spec own = if twines { Material.pole } else { Material.string }
+  claim if twines and not support.is_steep() {
+    not genes.can_grip(support)
+  } else {
+    genes.can_grip(support)
+      == (support.material == own
+        or (support.material == :cane and genes.grip >= 4)
+        or genes.grip >= 7)
+  }
+}

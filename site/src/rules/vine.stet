@@ -121,7 +121,12 @@ pub fn Vine.length(self) -> F64 { F64(@joints.size - 1) * segment_length }
 
 pub fn Vine.flower_count(self) -> Size { @joints.count(joint => joint.flower is not none) }
 
-pub fn Vine.seed_count(self) -> Size { @joints.count(joint => joint.has_seed()) }
+pub fn Vine.seed_count(self) -> Size {
+  // The harvest's claims call this, so they'd miss it if an unripe flower were counted.
+  claim result == @joints.count(joint => joint.flower == ripening_ticks)
+
+  @joints.count(joint => joint.has_seed())
+}
 
 // The index of the last joint that holds something, or else of the root.
 pub fn Vine.anchor(self) -> Int {
