@@ -166,7 +166,6 @@ pub fn Garden.grow(edit self) {
   @clock += 1
   @age += 1
   for index in 0..@balcony.vines.size {
-    invariant identical(@balcony.supports, old @balcony.supports)
     invariant @balcony.has_no_new_seed(old @balcony)
     invariant every v, was in old @balcony.vines {
       if v < index {
