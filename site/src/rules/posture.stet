@@ -70,7 +70,9 @@ fn sag(edit rope: [Point], filling: F64 = filling_per_tick) {
   }
 
   // A straight rope has no room to fill out until it has bowed.
-  if is_cramped and filling > rounding_margin { sag(edit rope, filling: rounding_margin) }
+  was_filling =
+    filling > rounding_margin and lengths.any(length => length + rounding_margin < segment_length)
+  if is_cramped and was_filling { sag(edit rope, filling: rounding_margin) }
 }
 
 // Lays one segment of a rope toward its goal. A short one opens to its full length if it's pulled.
