@@ -151,7 +151,18 @@ pub fn Garden.sway(edit self) {
   claim identical(self, Garden { ..old self, balcony: @balcony, clock: @clock })
 
   @clock += 1
-  for index in 0..@balcony.vines.size { growth.advance(edit @balcony, index, @clock, false) }
+  for index in 0..@balcony.vines.size {
+    // Each vine has had one turn or none.
+    invariant every v, was in old @balcony.vines {
+      if v < index {
+        @balcony.vines[v].is_a_tick_after(was)
+      } else {
+        identical(@balcony.vines[v], was)
+      }
+    }
+
+    growth.advance(edit @balcony, index, @clock, false)
+  }
 }
 
 // A tick of the day.

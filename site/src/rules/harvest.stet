@@ -71,6 +71,9 @@ pub fn next_seeds(vines: [Vine], edit rng: Rng) -> List<Seed> {
     }
   }
 
+  // No share is larger than the number of rounds, so each has been sown in full.
+  proof sum_same(shares, share => min(share, pot_count), share => share)
+  prove seeds.size == shares.sum()
   seeds.sorted_by(seed => seed.pot)
 }
 

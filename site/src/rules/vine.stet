@@ -170,6 +170,13 @@ pub fn Vine.can_bend(self, pose: [Point]) -> Bool {
 }
 
 pub fn Vine.bend(edit self, pose: [Point]) {
+  claim @grew_from(old self) and @joints.size == (old @joints).size
+  claim if old @can_bend(pose) {
+    every i, was in old @joints { identical(@joints[i], Joint { ..was, at: pose[i] }) }
+  } else {
+    identical(self, old self)
+  }
+
   if not @can_bend(pose) { return }
   for i in 0..pose.size { @joints[i].at = pose[i] }
 }
