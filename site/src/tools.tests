@@ -1,5 +1,7 @@
-import test_tabs { BrowserTab }
-import ./helpers { canvas, move_to, open_game, saved_garden }
+import json
+import random
+import test_tabs { BrowserTab, css }
+import ./helpers { canvas, color_at, move_to, open_game, saved_garden }
 import ./rules/garden { Garden, with_trellis }
 
 with test_tabs
@@ -40,4 +42,55 @@ test "Escape leaves the cursor where the keys have taken it" {
   tab.focus(canvas)
   for key in ["shift+right", "enter", "escape", "4", "enter"] { tab.press(key) }
   expect standing(tab) == [2]
+}
+
+// The poles that the picture marks in red.
+fn marked(tab: BrowserTab) -> List<Int> {
+  [(2, 35), (3, 60)].filter_map(((id, x)) => if color_at(tab, (x, 90)).0 > 190 {
+    some(id)
+  } else {
+    none
+  })
+}
+
+test "in any mix of keys and mouse, a support goes only by a whole cut while it's marked" {
+  set_time_limit(120s)
+  garden = two_poles()
+  tab = open_game(garden: garden)
+  tab.hover(css("h1"))
+  var rng = random.new(each(0..3)), cuts = 0
+  var has_shears = false, is_on_wall = false, is_down = false, is_cutting = false
+  moves = ["1", "4", "4", "escape", "enter", "up", "button", "button", "point", "point", "leave"]
+  for _ in 0..70 {
+    var cut = List<Int>()
+    match moves[rng.below(moves.size)] {
+      "point" => {
+        move_to(tab, (35 + 25 * rng.below(3), 60))
+        is_on_wall = true
+      }
+      "leave" => {
+        tab.hover(css("h1"))
+        is_on_wall = false
+      }
+      "button" => {
+        if is_cutting { cut = marked(tab) }
+        if is_down { tab.pointer_up() } else { tab.pointer_down() }
+        is_down = not is_down
+        is_cutting = is_down and is_on_wall and has_shears
+      }
+      key => {
+        if key == "enter" { cut = marked(tab) }
+        tab.press_in(canvas, key)
+        if key is "1" | "4" { has_shears = key == "4" }
+        if key != "up" { is_cutting = false }
+      }
+    }
+
+    left = standing(tab)
+    expect [2, 3].filter(id => not left.has(id)) == cut
+    cuts += cut.size
+    if left != [2, 3] { tab.store(:local, "garden", json.encode(garden)) }
+  }
+
+  expect cuts > 0
 }
