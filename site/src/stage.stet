@@ -25,9 +25,13 @@ pub view Stage() {
     tools.release(place_of(event))
   }
 
-  fn interrupt() {
+  fn cancel() {
     @pressed_id = none
     tools.cancel()
+  }
+
+  fn interrupt() {
+    cancel()
     tools.point_at(none)
   }
 
@@ -43,7 +47,7 @@ pub view Stage() {
     on.pointercancel={interrupt()}
     on.pointerleave={if @pressed_id is none { tools.point_at(none) }}
     on.contextmenu={interrupt()}
-    on.keydown={if event.key == "Escape" { interrupt() } else { use_key(event) }}
+    on.keydown={if event.key == "Escape" { cancel() } else { use_key(event) }}
   ></canvas>
 }
 
@@ -65,6 +69,8 @@ fn use_key(event: KeyEvent) {
     event.prevent_default()
     tools.point_at(wall.nearest_fixing(at.plus(step.times(if event.shift { 5.0 } else { 1.0 }))))
   } else if event.key == "Enter" and not event.repeat {
+    // No tool is used at a place that the gardener hasn't been shown.
+    if tools.pointer is none { return tools.point_at(at) }
     tools.press(at)
     tools.release(at)
   }

@@ -11,8 +11,14 @@ const click_slop = 5.0
 pub type Tool = build(Material) | shears
 
 // A support's first end is `dragging` until the press that chose it is over, and then `pinned`.
-// The second click is `finishing`, unless it turns into a drag of its own.
-type Gesture = idle | dragging(Point) | pinned(Point) | finishing(start: Point, pressed: Point)
+// The second click is `finishing`, unless it turns into a drag of its own. A press is `cutting` if
+// it began with the shears in hand.
+type Gesture =
+  | idle
+  | dragging(Point)
+  | pinned(Point)
+  | finishing(start: Point, pressed: Point)
+  | cutting
 
 pub var tool = Tool.build(:pole)
 pub var pointer: Point? = none
@@ -47,14 +53,20 @@ pub fn point_at(at: Point?) {
 
 pub fn press(at: Point) {
   @pointer = at
-  if @tool == :shears { return }
-  @gesture = if @gesture is :pinned(start) { :finishing(start, at) } else { :dragging(at) }
+  @gesture = match (@tool, @gesture) {
+    (:shears, _) => :cutting
+    (_, :pinned(start)) => :finishing(start, at)
+    else => :dragging(at)
+  }
 }
 
 pub fn release(at: Point) {
   @pointer = at
   match @gesture {
-    :idle => if @doomed is some(id) { play.remove(id) }
+    :cutting => {
+      if @doomed is some(id) { play.remove(id) }
+      cancel()
+    }
     :dragging(start) if start.distance_to(at) < click_slop => click(start)
     :finishing(start, _) if start.distance_to(at) < click_slop => cancel()
     else => {
