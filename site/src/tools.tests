@@ -1,7 +1,7 @@
 import json
 import random
 import test_tabs { BrowserTab, css }
-import ./helpers { canvas, color_at, move_to, open_game, saved_garden }
+import ./helpers { canvas, click_at, color_at, drag, move_to, open_game, saved_garden }
 import ./rules/garden { Garden, with_trellis }
 
 with test_tabs
@@ -93,4 +93,17 @@ test "in any mix of keys and mouse, a support goes only by a whole cut while it'
   }
 
   expect cuts > 0
+}
+
+test "a string that's tied over a pole can be taken back, and the pole stays" {
+  tab = open_game(garden: two_poles())
+  tab.click("String")
+  drag(tab, (61, 23), (59, 99))
+  tab.click("Shears")
+
+  // The white string is in front, whether or not another support has been taken down.
+  if each(false, true) { click_at(tab, (35, 90)) }
+  expect color_at(tab, (60, 90)).2 > 150
+  click_at(tab, (60, 90))
+  expect standing(tab).has(3) and not standing(tab).has(4)
 }
