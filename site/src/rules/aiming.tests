@@ -20,5 +20,20 @@ test "the shears find the nearest support, if any is near" {
   expect support_at(Point(70.0, 40.0), two_poles()) is none
 }
 
+// They're cut to different lengths, so only rounding tells their distances apart.
+test "of supports that lie over each other, the shears find the newest" (
+  materials: [Material; 3],
+  from: (u8, u8),
+  to: (u8, u8),
+  share: u8,
+) {
+  (start, end) = (Point(F64(from.0), F64(from.1)), Point(F64(to.0), F64(to.1)))
+  stack = Map.of(each([0, 1, 2], [2, 0, 1]), id => (id, draft(materials[id], start, end, Map())))
+  common = draft(:string, start, end, Map())
+  at = common.foot.blend(common.head, F64(share) / 255.0)
+  aside = Point.heading(common.head.minus(common.foot).angle()).turned_right()
+  expect support_at(at.plus(aside.times(each(0.0, 3.0))), stack) == 2
+}
+
 expect pot_at(Point(90.0, 10.0)) == 1
 expect pot_at(Point(110.0, 10.0)) is none and pot_at(Point(85.0, 30.0)) is none
