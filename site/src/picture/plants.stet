@@ -36,7 +36,8 @@ pub fn draw(pen: Pen, garden: Garden, stencils: [Stencils]) {
 
   for i, vine in vines { stems.draw(pen, vine, trellis, :behind, plants[i].progress) }
 
-  for _, support in trellis { supports.draw(pen, support) }
+  // The newest goes in front, since that's the one that the shears find.
+  for id in trellis.keys().sorted() { supports.draw(pen, trellis[id]) }
 
   for i, vine in vines {
     stems.draw_tendrils(pen, vine, trellis)

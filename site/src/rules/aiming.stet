@@ -6,6 +6,9 @@ import ./wall { Pot }
 const snap_distance = 5.0
 const shears_range = 9.0
 
+// Nobody can aim between two supports whose distances differ by less than this.
+const hairbreadth = 0.001
+
 // An end that's near the end of another support is tied to the same nail.
 pub fn fixing(at: Point, supports: Map<Int, Support>) -> Point {
   nails = supports.values().flat_map(support => [support.foot, support.head])
@@ -19,9 +22,11 @@ pub fn draft(material: Material, from: Point, to: Point, supports: Map<Int, Supp
   Support(material, start, start.toward(fixing(to, supports), material.longest))
 }
 
+// The nearest support. Where several lie over each other it's the newest, which is drawn in front.
 pub fn support_at(at: Point, supports: Map<Int, Support>) -> Int? {
   near = supports.keys().filter(id => supports[id].distance_to(at) <= shears_range)
-  near.min_by(id => supports[id].distance_to(at))
+  least = try near.map(id => supports[id].distance_to(at)).min()
+  near.filter(id => supports[id].distance_to(at) <= least + hairbreadth).max()
 }
 
 pub fn pot_at(at: Point) -> Pot? {
