@@ -1,6 +1,6 @@
 import json
 import test_tabs { css, open_tab, wait }
-import ./helpers { date, open_game, played_for, saved_garden }
+import ./helpers { date, drag, open_game, played_for, saved_garden }
 import ./rules/garden { Garden }
 
 with test_tabs
@@ -63,4 +63,13 @@ test "random use never breaks the page" {
 test "a whole season's garden reads back just as it was saved" {
   garden = played_for(10)
   expect json.try_decode<Garden>(json.encode(garden)) == garden
+}
+
+test "a hold that's taken while the day stands still outlasts a reload" {
+  tab = open_game()
+  drag(tab, (44, 24), (44, 90))
+  wait(4s)
+  expect tab.texts(css(".doing"))[0] == "Climbing a pole"
+  tab.reload()
+  expect tab.texts(css(".doing"))[0] == "Climbing a pole"
 }
