@@ -1,6 +1,6 @@
 import json
 import test_tabs { css, open_tab, wait }
-import ./helpers { date, drag, open_game, played_for, saved_garden }
+import ./helpers { click_at, date, drag, open_game, played_for, saved_garden }
 import ./rules/garden { Garden }
 
 with test_tabs
@@ -72,4 +72,38 @@ test "a hold that's taken while the day stands still outlasts a reload" {
   expect tab.texts(css(".doing"))[0] == "Climbing a pole"
   tab.reload()
   expect tab.texts(css(".doing"))[0] == "Climbing a pole"
+}
+
+test "after any move, leaving saves the time since, and a tab that only watched saves nothing" {
+  set_time_limit(120s)
+  tabs = [open_game(), open_tab("/")]
+  tabs[1].set_frame_rate(4)
+  for turn, move in ["place", "grow", "water", "cut", "pause"] {
+    (player, watcher) = (tabs[turn % 2], tabs[1 - turn % 2])
+    match move {
+      "place" => drag(player, (44, 24), (44, 90))
+      "grow" => player.press("g")
+      "water" => player.press("w")
+      "pause" => for _ in 0..2 { player.press("g") }
+      else => {
+        player.press("4")
+        click_at(player, (44, 60))
+      }
+    }
+
+    after_move = saved_garden(player)
+    wait(1500ms)
+    watcher.hide()
+    watcher.show()
+    expect saved_garden(player) == after_move
+    player.hide()
+    expect saved_garden(player).clock >= after_move.clock + 60
+    expect (saved_garden(player).age >= after_move.age + 60) == (move == "grow")
+    player.show()
+
+    // This tab has to give way in the next turn, though it made the move before. A frame passes
+    // first, since a save that changes nothing isn't heard.
+    player.press("w")
+    wait(500ms)
+  }
 }
