@@ -23,12 +23,20 @@ pub var garden = @saved.value else fresh_garden()
 pub var is_growing = false
 pub var is_fast = false
 
+// Whether this tab made the last move, and hasn't been left since. Only then is its garden sure to
+// be the newest.
+var is_ahead = false
+
 fn fresh_garden() -> Garden { Garden.with_head_start(u32(Random.below(1_000_000_000))) }
 
-fn save() { @saved.set(@garden) }
+fn save() {
+  @saved.set(@garden)
+  @is_ahead = true
+}
 
 // All of a browser's tabs show one garden, so that none of them saves over another's work.
 fn follow_other_tab() {
+  @is_ahead = false
   @garden = @saved.value else return
   @is_growing = false
 }
@@ -70,7 +78,8 @@ pub fn pause() {
 }
 
 pub fn toggle_growing() {
-  if @is_growing { pause() } else { @is_growing = not @garden.is_over() }
+  @is_growing = not @is_growing and not @garden.is_over()
+  save()
 }
 
 pub fn toggle_fast() { @is_fast = not @is_fast }
@@ -102,9 +111,12 @@ fn tick() {
   }
 }
 
-task pause_when_left {
+// Tips take hold and stems fall between moves too, so leaving saves even if no day is passing.
+task save_when_left {
   loop {
     await Window.wait_for(["visibilitychange", "pagehide"])
-    pause()
+    if @is_ahead { save() }
+    @is_ahead = false
+    @is_growing = false
   }
 }
