@@ -107,3 +107,18 @@ test "after any move, leaving saves the time since, and a tab that only watched 
     wait(500ms)
   }
 }
+
+test "the gardener is told if the saved garden can't be read, before a move replaces it" {
+  tab = open_game()
+  notice = "Your saved balcony couldn't be read. If you play on, this one will take its place."
+  expect not tab.is_visible(notice)
+  damaged = json.encode(Garden(1)).first_bytes(500)
+  tab.store(:local, "garden", damaged)
+
+  // It's found as the page opens, or written by another tab while it's open.
+  if each(true, false) { tab.reload() }
+  wait(6s)
+  expect tab.is_visible(notice)
+  tab.reload()
+  expect tab.stored(:local, "garden") == damaged
+}
