@@ -120,3 +120,9 @@ task save_when_left {
     @is_growing = false
   }
 }
+
+task warn_if_unreadable {
+  run while @saved.is_unreadable
+
+  toasts.show(wording.unreadable_garden, kind: :error, duration: 0s)
+}

@@ -5,6 +5,9 @@ import ./rules/growth { Activity }
 import ./rules/support { Material }
 import ./rules/vine { Vine }
 
+pub const unreadable_garden =
+  "Your saved balcony couldn't be read. If you play on, this one will take its place."
+
 pub table refusal(reason: Refusal) -> Str {
   :season_over     => "The season is over. Sow again, and then you can build."
   :none_left_today => "That's all of today's supports. Each morning brings three more."
