@@ -27,11 +27,13 @@ pub spec fn Balcony.grew_from(self, earlier: Balcony) -> Bool {
   @vines.size == earlier.vines.size and every i, vine in @vines { vine.grew_from(earlier.vines[i]) }
 }
 
-// Every seed here was already on the earlier balcony.
-pub spec fn Balcony.has_no_new_seed(self, earlier: Balcony) -> Bool {
-  @grew_from(earlier) and every v, vine in @vines {
-    every j, joint in vine.joints { not joint.has_seed() or earlier.has_seed_at(v, j) }
-  }
+// No flower has ripened or gone, so the seeds are just those of the earlier balcony.
+pub spec fn Balcony.kept_its_flowers(self, earlier: Balcony) -> Bool {
+  @grew_from(earlier) and every v, vine in @vines { vine.kept_its_flowers(earlier.vines[v]) }
+}
+
+pub spec fn Balcony.basked_since(self, earlier: Balcony, shadow: Shadow) -> Bool {
+  @grew_from(earlier) and every v, vine in @vines { vine.basked_since(earlier.vines[v], shadow) }
 }
 
 // Every seed here was already on the earlier balcony, or else its flower is in sunlight.
@@ -134,7 +136,7 @@ pub fn Balcony.remove(edit self, id: Int) {
 
 pub fn Balcony.bend(edit self, index: Int, pose: [Point]) {
   spec before = (old @vines)[index]
-  claim @has_no_new_seed(old self) and @changed_only(index, old self)
+  claim @kept_its_flowers(old self) and @changed_only(index, old self)
   claim @vines[index].is_a_tick_after(before)
   claim @vines[index].joints.size == before.joints.size
   claim every j, was in before.joints { @vines[index].joints[j].hold == was.hold }
@@ -144,7 +146,7 @@ pub fn Balcony.bend(edit self, index: Int, pose: [Point]) {
 
 pub fn Balcony.extend(edit self, index: Int, to: Point) {
   spec before = (old @vines)[index].joints
-  claim @has_no_new_seed(old self) and @changed_only(index, old self)
+  claim @kept_its_flowers(old self) and @changed_only(index, old self)
   claim every j, joint in @vines[index].joints {
     identical(joint, if j < before.size { before[j] } else { Joint { at: to } })
   }
@@ -154,7 +156,7 @@ pub fn Balcony.extend(edit self, index: Int, to: Point) {
 
 pub fn Balcony.attach(edit self, index: Int, hold: Hold) {
   spec before = (old @vines)[index]
-  claim @has_no_new_seed(old self) and @changed_only(index, old self)
+  claim @kept_its_flowers(old self) and @changed_only(index, old self)
   claim @vines[index].kept_its_holds(before)
   claim @vines[index].joints.size == before.joints.size
   claim every j, was in before.joints { identical(@vines[index].joints[j].at, was.at) }
@@ -173,7 +175,7 @@ pub fn Balcony.attach(edit self, index: Int, hold: Hold) {
 }
 
 pub fn Balcony.bloom(edit self, index: Int, joint: Int) {
-  claim @has_no_new_seed(old self) and @changed_only(index, old self)
+  claim @kept_its_flowers(old self) and @changed_only(index, old self)
   claim @vines[index].has_stem_of((old @vines)[index])
 
   @vines[index].bloom(joint)
@@ -181,6 +183,7 @@ pub fn Balcony.bloom(edit self, index: Int, joint: Int) {
 
 pub fn Balcony.shine(edit self, shadow: Shadow) {
   claim @set_seed_only_in_sun(old self, shadow)
+  claim @basked_since(old self, shadow)
   claim identical(@supports, old @supports)
   claim every v, vine in @vines { vine.has_stem_of((old @vines)[v]) }
 

@@ -128,7 +128,7 @@ pub fn Garden.place(edit self, support: Support) {
 
 pub fn Garden.remove(edit self, support_id: Int) {
   claim @balcony.lost_only(support_id, old @balcony)
-  claim @balcony.has_no_new_seed(old @balcony)
+  claim @balcony.kept_its_flowers(old @balcony)
   claim identical(self, Garden { ..old self, balcony: @balcony })
 
   @balcony.remove(support_id)
@@ -145,7 +145,7 @@ pub fn Garden.pour(edit self, pot: Pot) {
 
 // A tick in which the day stands still. Stems move and tips take hold, but nothing grows.
 pub fn Garden.sway(edit self) {
-  claim @balcony.has_no_new_seed(old @balcony)
+  claim @balcony.kept_its_flowers(old @balcony)
   claim @balcony.is_a_tick_after(old @balcony)
   claim every v, was in old @balcony.vines { @balcony.vines[v].joints.size == was.joints.size }
   claim identical(self, Garden { ..old self, balcony: @balcony, clock: @clock })
@@ -168,7 +168,12 @@ pub fn Garden.sway(edit self) {
 // A tick of the day.
 pub fn Garden.grow(edit self) {
   claim @balcony.set_seed_only_in_sun(old @balcony, @shadow)
-  claim calendar.is_daylight(@age) or @balcony.has_no_new_seed(old @balcony)
+  claim if calendar.is_daylight(@age) and not old @is_over() {
+    @balcony.basked_since(old @balcony, @shadow)
+  }
+
+  claim if old @is_over() { identical(self, old self) }
+  claim calendar.is_daylight(@age) or @balcony.kept_its_flowers(old @balcony)
   claim @balcony.is_a_tick_after(old @balcony)
   claim @age == min(old @age + 1, calendar.season_end)
   claim identical(@shadow, old @shadow) and identical(@past_years, old @past_years)
@@ -177,7 +182,7 @@ pub fn Garden.grow(edit self) {
   @clock += 1
   @age += 1
   for index in 0..@balcony.vines.size {
-    invariant @balcony.has_no_new_seed(old @balcony)
+    invariant @balcony.kept_its_flowers(old @balcony)
     invariant every v, was in old @balcony.vines {
       if v < index {
         @balcony.vines[v].is_a_tick_after(was)

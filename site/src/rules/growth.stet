@@ -41,7 +41,7 @@ pub fn ticks_per_segment(genes: Genes, activity: Activity) -> Int {
 fn joints_between_flowers(genes: Genes) -> Int { 2 + genes.reach / 8 }
 
 pub fn sprout(edit balcony: Balcony, index: Int) {
-  claim balcony.has_no_new_seed(old balcony) and identical(balcony.supports, old balcony.supports)
+  claim balcony.kept_its_flowers(old balcony) and identical(balcony.supports, old balcony.supports)
 
   genes = balcony.vines[index].genes
   phase = shoot.phase_at(balcony.vines[index], 0)
@@ -53,7 +53,7 @@ pub fn sprout(edit balcony: Balcony, index: Int) {
 }
 
 pub fn advance(edit balcony: Balcony, index: Int, clock: Int, grows: Bool) {
-  claim balcony.has_no_new_seed(old balcony)
+  claim balcony.kept_its_flowers(old balcony)
   claim balcony.changed_only(index, old balcony)
   claim balcony.vines[index].is_a_tick_after((old balcony.vines)[index])
   claim grows or balcony.vines[index].joints.size == (old balcony.vines)[index].joints.size

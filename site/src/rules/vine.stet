@@ -104,6 +104,29 @@ pub spec fn Vine.has_stem_of(self, earlier: Vine) -> Bool {
   }
 }
 
+spec fn Vine.flower_at(self, index: Int) -> Sunshine? {
+  if 0 <= index < @joints.size { @joints[index].flower } else { none }
+}
+
+// Every flower is as it was, and any new one has had no sunshine.
+pub spec fn Vine.kept_its_flowers(self, earlier: Vine) -> Bool {
+  every j, joint in @joints {
+    joint.flower == earlier.flower_at(j) or (earlier.flower_at(j) is none and joint.flower == 0)
+  }
+}
+
+// No flower has gone, and just those in sunlight are a tick nearer to their seed.
+pub spec fn Vine.basked_since(self, earlier: Vine, shadow: Shadow) -> Bool {
+  every j, joint in @joints {
+    had = earlier.flower_at(j) else 0
+    if joint.flower is some(sunshine) {
+      sunshine == (if shadow.is_sunlit(joint.at) { min(had + 1, ripening_ticks) } else { had })
+    } else {
+      earlier.flower_at(j) is none
+    }
+  }
+}
+
 // What has to be true of a vine from each tick to the next.
 pub spec fn Vine.is_a_tick_after(self, earlier: Vine) -> Bool {
   @grew_from(earlier) and @kept_its_holds(earlier) and @is_uncrushed_since(earlier)
@@ -211,6 +234,8 @@ pub fn Vine.bask(edit self, shadow: Shadow) {
     identical(@joints[i], Joint { ..was, flower: @joints[i].flower })
       and (@joints[i].flower == was.flower or shadow.is_sunlit(was.at))
   }
+
+  claim @basked_since(old self, shadow)
 
   for edit joint in @joints {
     sunshine = joint.flower else continue
