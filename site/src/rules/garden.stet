@@ -178,6 +178,11 @@ pub fn Garden.grow(edit self) {
   claim @age == min(old @age + 1, calendar.season_end)
   claim identical(@shadow, old @shadow) and identical(@past_years, old @past_years)
 
+  // A dry vine doesn't grow.
+  claim every v, was in old @balcony.vines {
+    (old @water)[was.pot] > 0 or @balcony.vines[v].joints.size == was.joints.size
+  }
+
   if @is_over() { return }
   @clock += 1
   @age += 1
@@ -189,6 +194,10 @@ pub fn Garden.grow(edit self) {
       } else {
         identical(@balcony.vines[v], was)
       }
+    }
+
+    invariant every v, was in old @balcony.vines {
+      @water[was.pot] > 0 or @balcony.vines[v].joints.size == was.joints.size
     }
 
     grows = @is_due_to_grow(@balcony.vines[index])
@@ -236,6 +245,15 @@ pub fn Garden.replant(edit self) {
   }
 
   claim if old @is_over() { @age == 0 }
+
+  // The almanac keeps its pages, and the new one has each vine's genes and seeds.
+  claim every y, past in old @past_years { identical(@past_years[y], past) }
+  claim if has_harvest {
+    recorded = @past_years[@past_years.size - 1].vines
+    recorded.size == (old @balcony.vines).size and every v, vine in old @balcony.vines {
+      recorded[v].genes == vine.genes and recorded[v].seeds == vine.seed_count()
+    }
+  }
 
   if not @is_over() { return }
   vines = @balcony.vines
