@@ -20,3 +20,4 @@ pub fn is_morning(age: Age) -> Bool { age % ticks_per_day == 0 }
 pub fn is_daylight(age: Age) -> Bool { time_of_day(age) < sunset }
 
 expect [day(0), day(419), day(420), day(season_end)] == [1, 1, 2, 10]
+expect [310, 311, 419, 420].map(age => is_daylight(age)) == [true, false, false, true]
