@@ -1,4 +1,9 @@
-import ./garden { Garden, grow_days }
+import json
+import math { tau }
+import random { Rng }
+import ./balcony { Seed }
+import ./garden { Garden, grow_days, sown_with }
+import ./wall
 import ./support { Material }
 
 fn sway_one_circle(edit garden: Garden) {
@@ -64,4 +69,91 @@ test "a drooping vine's ring isn't green for a support that it will miss" {
 test "a pole through a drooping vine's ring turns it green, and is taken" {
   (garden, pole) = (second_morning(), upright(:pole, 30.0))
   expect is_green(garden, 0, pole) and holds_within_a_day(garden, 0, pole, each(true, false))
+}
+
+// One vine, at any moment of a week in which it has been led about, cut down, watered and left dry.
+fn tended(seed: Seed, edit rng: Rng) -> Garden {
+  var garden = sown_with([seed])
+  for _ in 0..rng.below(9) {
+    tip = wall.nearest_fixing(garden.balcony.vines[0].tip().at)
+    end = wall.nearest_fixing(tip.plus(Point(F64(rng.below(100) - 50), F64(rng.below(80)))))
+    material = if seed.genes.twines() { Material.pole } else { Material.string }
+    garden.place(Support(material, tip, end)) catch :too_short | :none_left_today {}
+    if rng.chance(0.5) { garden.pour(seed.pot) }
+    for _ in 0..rng.below(420) { garden.grow() }
+
+    if rng.chance(0.3) { garden.remove(rng.below(garden.balcony.next_support_id + 1)) }
+  }
+
+  // The tests have up to two supports to place.
+  while garden.supports_left() < 2 { garden.grow() }
+
+  garden
+}
+
+fn current_ring(garden: Garden) -> Ring? {
+  rings(garden.balcony.vines[0], garden.balcony.supports).first_where(ring => ring.is_current)
+}
+
+// A support of any kind and slope, which crosses the ring, grazes it or just misses it.
+fn drawn_near(ring: Ring, edit rng: Rng) -> Support {
+  from = ring.points[rng.below(ring.points.size)].plus(Point.heading(rng.float() * tau).times(3.0))
+  to = from.plus(Point.heading(rng.float() * tau).times(8.0 + rng.float() * 70.0))
+  Support(Material.all[rng.below(3)], wall.nearest_fixing(from), wall.nearest_fixing(to))
+}
+
+fn hold_count(garden: Garden) -> Int {
+  garden.balcony.vines[0].joints.count(joint => joint.hold is not none)
+}
+
+test "a green ring's tip takes hold within a day, whatever else is done but a cut" (
+  seed: Seed,
+  luck: u32,
+) {
+  set_time_limit(120s)
+  var rng = random.new(luck)
+  before = tended(seed, edit rng)
+  ring = current_ring(before) else return
+  for _ in 0..12 {
+    support = drawn_near(ring, edit rng)
+    if not is_green(before, 0, support) { continue }
+    var garden = copy before
+    expect garden.place(support) succeeds
+    share_grown = [0.0, 0.5, 1.0][rng.below(3)]
+    (reload_at, water_at, place_at) = (rng.below(200), rng.below(200), rng.below(200))
+    for tick in 0..420 {
+      if hold_count(garden) > hold_count(before) { break }
+      if tick == reload_at { garden = json.decode<Garden>(json.encode(garden)) }
+      if tick == water_at { garden.pour(seed.pot) }
+      if tick == place_at {
+        garden.place(drawn_near(ring, edit rng)) catch :too_short {}
+      }
+
+      if rng.chance(share_grown) { garden.grow() } else { garden.sway() }
+    }
+
+    expect hold_count(garden) > hold_count(before)
+  }
+}
+
+test "a support across the middle half of a settled ring turns it green" (seed: Seed, luck: u32) {
+  set_time_limit(120s)
+  var rng = random.new(luck), garden = tended(seed, edit rng)
+  for _ in 0..600 + rng.below(170) { garden.sway() }
+
+  ring = current_ring(garden) else return
+  (xs, ys) =
+    (ring.points.map(point => point.x).sorted(), ring.points.map(point => point.y).sorted())
+  (left, width) = (xs[0], xs[xs.size - 1] - xs[0])
+
+  // A tip that still holds the end of its last support has no ring yet.
+  if width == 0.0 { return }
+  for share in [0.25, 0.75, 0.25 + rng.float() / 2.0] {
+    foot = Point(left + share * width, ys[0] - 6.0)
+    head = Point(left + (0.25 + rng.float() / 2.0) * width, ys[ys.size - 1] + 6.0)
+    for material in Material.all {
+      support = Support(material, foot, head)
+      expect is_green(garden, 0, support) == seed.genes.can_grip(support)
+    }
+  }
 }
