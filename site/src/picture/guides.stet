@@ -16,7 +16,10 @@ pub data Aim { material: Material?, pointer: Point?, draft: Support?, doomed: In
 pub fn draw(pen: Pen, garden: Garden, aim: Aim) {
   trellis = garden.balcony.supports
   if not garden.is_over() {
-    for vine in garden.balcony.vines { draw_rings(pen, vine, sweep.rings(vine, trellis), aim) }
+    promised = aim.draft.map(draft => garden.promised_by(draft)) else []
+    for vine in garden.balcony.vines {
+      draw_rings(pen, vine, sweep.rings(vine, trellis), aim, promised.has(vine.pot))
+    }
   }
 
   if aim.doomed is some(id) and trellis.get(id) is some(support) {
@@ -34,12 +37,14 @@ pub fn draw(pen: Pen, garden: Garden, aim: Aim) {
 
 // The rings ahead are shown only if the vine could grip the material in hand. A ring turns green
 // when the support that's being drawn is in its way.
-fn draw_rings(pen: Pen, vine: Vine, rings: [Ring], aim: Aim) {
+fn draw_rings(pen: Pen, vine: Vine, rings: [Ring], aim: Aim, is_promised: Bool) {
   is_suited = aim.material is some(material) and vine.genes.suits(material)
   for ring in rings.filter(ring => ring.is_current or is_suited) {
     brush.trace_path(pen, ring.points)
     pen.close_path()
-    if aim.draft is some(draft) and ring.would_catch(draft, vine.genes) {
+    if aim.draft is some(draft)
+        and ring.meets(draft, vine.genes)
+        and (is_promised or not ring.is_current) {
       brush.fill(pen, "#4fe07860")
       brush.stroke(pen, "#12843a", 0.7)
     } else {

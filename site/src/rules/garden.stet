@@ -12,6 +12,7 @@ import ./harvest
 import ./point { Point }
 import ./shadow { Shadow }
 import ./support { Support }
+import ./sweep
 import ./vine { Vine }
 import ./wall { Pot, pot_count }
 
@@ -40,10 +41,15 @@ pub type Garden {
   pub readonly clock: Size = 0,
   // The supports that were placed today have this id or a later one.
   first_id_today: Int,
+  // A tip that has been promised a support doesn't grow until the clock reads this, by when it has
+  // taken hold. It could otherwise outgrow its ring before it came round.
+  grows_again_at: [Size; pot_count] = [0; pot_count],
 }
   // allow(slow-guard): With six pots, it's settled by the seventh vine.
   claim @balcony.is_well_planted()
   claim @balcony.supports.size <= most_supports
+  // No vine is kept waiting for more than a day.
+  claim every pot in 0..pot_count { @grows_again_at[pot] <= @clock + ticks_per_day }
 
 pub Garden is Json
 
@@ -114,24 +120,62 @@ pub fn Garden.obstacle(self) -> Refusal? {
 pub fn Garden.place(edit self, support: Support) {
   claim identical(@balcony.vines, old @balcony.vines)
   claim if fails { identical(self, old self) } else { @balcony.gained_only(support, old @balcony) }
-  claim identical(self, Garden { ..old self, balcony: @balcony })
+  claim identical(self, Garden { ..old self, balcony: @balcony, grows_again_at: @grows_again_at })
   claim fails
     == (old @is_over()
       or old @supports_left() <= 0
       or (old @balcony.supports).size >= 60
       or support.length() < 12.0)
 
+  // A support holds back only the vines whose rings it meets.
+  claim every vine in @balcony.vines {
+    sweep.current_ring_meets(vine, support, @balcony.supports)
+      or @grows_again_at[vine.pot] <= (old @grows_again_at)[vine.pot]
+  }
+
   if @obstacle() is some(refusal) { fail refusal }
   if support.length() < shortest_support { fail Refusal.too_short }
   @balcony.add(support)
+  @grows_again_at = @waits_after(support)
+}
+
+// The pots whose rings are green for this draft. If it's placed now and nothing is cut, each of
+// their tips takes hold within a day.
+pub fn Garden.promised_by(self, draft: Support) -> List<Pot> {
+  var placed = copy self
+  placed.place(draft) catch _ { return [] }
+  @balcony.vines
+    .filter(vine => placed.is_waiting(vine.pot))
+    .filter(vine => sweep.current_ring_meets(vine, draft, @balcony.supports))
+    .map(vine => vine.pot)
+}
+
+pub fn Garden.is_waiting(self, pot: Pot) -> Bool { @clock < @grows_again_at[pot] }
+
+// When each vine may grow again, now that the trellis has changed. One whose ring meets the new
+// support may begin to wait. Any other keeps what's left of its wait, if it still needs it.
+fn Garden.waits_after(self, added: Support?) -> [Size; pot_count] {
+  var ends: [Size; pot_count] = [0; pot_count]
+  for index, vine in @balcony.vines {
+    is_offered =
+      added is some(support) and sweep.current_ring_meets(vine, support, @balcony.supports)
+    limit = if is_offered { sweep.longest_wait } else { @grows_again_at[vine.pot] - @clock - 1 }
+    if sweep.ticks_to_catch(@balcony, index, @clock, limit) is some(ticks) {
+      ends[vine.pot] = @clock + ticks + 1
+    }
+  }
+
+  ends
 }
 
 pub fn Garden.remove(edit self, support_id: Int) {
   claim @balcony.lost_only(support_id, old @balcony)
   claim @balcony.kept_its_flowers(old @balcony)
-  claim identical(self, Garden { ..old self, balcony: @balcony })
+  claim identical(self, Garden { ..old self, balcony: @balcony, grows_again_at: @grows_again_at })
+  claim every pot in 0..pot_count { @grows_again_at[pot] <= (old @grows_again_at)[pot] }
 
   @balcony.remove(support_id)
+  @grows_again_at = @waits_after(none)
 }
 
 pub fn Garden.pour(edit self, pot: Pot) {
@@ -183,6 +227,12 @@ pub fn Garden.grow(edit self) {
     (old @water)[was.pot] > 0 or @balcony.vines[v].joints.size == was.joints.size
   }
 
+  // Nor does one that's waiting to take hold, and its wait stays as it was.
+  claim @grows_again_at == old @grows_again_at
+  claim every v, was in old @balcony.vines {
+    @clock >= @grows_again_at[was.pot] or @balcony.vines[v].joints.size == was.joints.size
+  }
+
   if @is_over() { return }
   @clock += 1
   @age += 1
@@ -197,7 +247,7 @@ pub fn Garden.grow(edit self) {
     }
 
     invariant every v, was in old @balcony.vines {
-      @water[was.pot] > 0 or @balcony.vines[v].joints.size == was.joints.size
+      not @is_held_back(was.pot) or @balcony.vines[v].joints.size == was.joints.size
     }
 
     grows = @is_due_to_grow(@balcony.vines[index])
@@ -215,13 +265,15 @@ fn Garden.pace(self, vine: Vine) -> Int {
   growth.ticks_per_segment(vine.genes, growth.activity(vine, @balcony.supports))
 }
 
+fn Garden.is_held_back(self, pot: Pot) -> Bool { @is_dry(pot) or @is_waiting(pot) }
+
 fn Garden.is_due_to_grow(self, vine: Vine) -> Bool {
-  not @is_dry(vine.pot) and @age % @pace(vine) == 0
+  not @is_held_back(vine.pot) and @age % @pace(vine) == 0
 }
 
 // How far a vine has come toward its next segment, up to 1. It lets growth be drawn smoothly.
 pub fn Garden.growth_progress(self, vine: Vine) -> F64 {
-  if @is_dry(vine.pot) { 1.0 } else { F64(@age % @pace(vine) + 1) / F64(@pace(vine)) }
+  if @is_held_back(vine.pot) { 1.0 } else { F64(@age % @pace(vine) + 1) / F64(@pace(vine)) }
 }
 
 // Sows the harvest under the same trellis. If there was none, it's the same year over again.

@@ -194,3 +194,10 @@ test "a saved garden is refused if it has no vines, or two in one pot" {
   bare = saved.replace(json.encode(garden.balcony), json.encode(Balcony()))
   expect json.try_decode<Garden>(bare) is none
 }
+
+test "a garden that was saved before tips could wait still opens, and none is waiting" {
+  garden = Garden(1)
+  saved = json.encode(garden).replace(`,"grows_again_at":[0,0,0,0,0,0]`, "")
+  expect not saved.contains("grows_again_at")
+  expect json.try_decode<Garden>(saved) == garden
+}

@@ -19,7 +19,7 @@ test "a seedling catches a support just when its ring says that it will" {
   support = Support(each(Material.all), Point(x, 10.0), Point(x, 80.0))
   garden.place(support)
   sway_one_circle(edit garden)
-  expect garden.balcony.vines[vine.pot].tip().holds(2) == ring.would_catch(support, vine.genes)
+  expect garden.balcony.vines[vine.pot].tip().holds(2) == ring.meets(support, vine.genes)
 }
 
 test "a climbing vine's rings are above the end of its support" {
@@ -34,9 +34,7 @@ test "a climbing vine's rings are above the end of its support" {
 
 // Whether the picture would show this vine's own ring in green.
 fn is_green(garden: Garden, index: Int, draft: Support) -> Bool {
-  vine = garden.balcony.vines[index]
-  rings(vine, garden.balcony.supports)
-    .any(ring => ring.is_current and ring.would_catch(draft, vine.genes))
+  garden.promised_by(draft).has(garden.balcony.vines[index].pot)
 }
 
 fn upright(material: Material, x: F64) -> Support {
@@ -156,4 +154,61 @@ test "a support across the middle half of a settled ring turns it green" (seed: 
       expect is_green(garden, 0, support) == seed.genes.can_grip(support)
     }
   }
+}
+
+test "a vine with nothing in its ring grows on, as it does once its support is taken back" (
+  seed: Seed,
+  luck: u32,
+) {
+  set_time_limit(120s)
+  var rng = random.new(luck), untouched = tended(seed, edit rng)
+  for _ in 0..420 { untouched.sway() }
+
+  ring = current_ring(untouched) else return
+  (support, id) = (drawn_near(ring, edit rng), untouched.balcony.next_support_id)
+  var garden = copy untouched
+  garden.place(support) catch :too_short { return }
+  expect ring.meets(support, seed.genes) or not garden.is_waiting(seed.pot)
+  garden.remove(id)
+  for _ in 0..100 {
+    garden.grow()
+    untouched.grow()
+  }
+
+  expect garden.balcony.vines == untouched.balcony.vines
+}
+
+test "a promised tip waits through a cut elsewhere, and only until it has taken hold" {
+  var garden = second_morning()
+  garden.place(upright(:pole, 30.0))
+  garden.remove(1)
+  joints = garden.balcony.vines[0].joints.size
+  while garden.balcony.vines[0].tip().hold is none {
+    expect garden.growth_progress(garden.balcony.vines[0]) == 1.0
+    garden.grow()
+  }
+
+  expect garden.balcony.vines[0].joints.size == joints
+  for _ in 0..14 + garden.balcony.vines[0].genes.grip { garden.grow() }
+
+  expect garden.balcony.vines[0].joints.size == joints + 1
+}
+
+test "a tip that has just finished its support is promised nothing, since it may be dry" {
+  var garden = Garden(1)
+  garden.pour(2)
+  while garden.balcony.vines[2].tip().at.y < 80.5 { garden.grow() }
+
+  (vine, pole) = (garden.balcony.vines[2], upright(:pole, 140.0))
+  expect current_ring_meets(vine, pole, garden.balcony.supports) and not is_green(garden, 2, pole)
+}
+
+test "no ring is green once today's supports are used up" {
+  var garden = second_morning()
+  for x in [200.0, 210.0, 220.0] {
+    expect is_green(garden, 0, upright(:pole, 30.0))
+    garden.place(upright(:cane, x))
+  }
+
+  expect not is_green(garden, 0, upright(:pole, 30.0))
 }
