@@ -16,6 +16,7 @@ test "the keys work the tools and the day, and opening the help pauses it" {
   wait(1s)
   tab.click("How to play")
   expect tab.is_visible("Match the habit")
+  expect tab.is_visible("Green is a promise, and orange a forecast")
   tab.press("escape")
   expect tab.is_visible("Go on")
 }

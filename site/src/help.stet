@@ -8,6 +8,10 @@ pub view Help() {
     <dd>
       "Drag on the wall, or click at each end. You get three a day. A dotted ring shows where a tip circles, and a fainter one where it's heading. A vine follows what it catches to the end, and then searches again."
     </dd>
+    <dt>"Green is a promise, and orange a forecast"</dt>
+    <dd>
+      "If a tip's ring turns solid green as you place a support, it takes hold within a day, unless you cut something. If a fainter ring turns dashed orange, the tip has yet to grow that far, and may miss."
+    </dd>
     <dt>"Match the habit"</dt>
     <dd>
       "Twiners wind up poles, and need a slope of 30° or more. Tendrils take strings, even level ones. With grip 4 either can use a cane, and with grip 7 the other's support too."

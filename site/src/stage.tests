@@ -1,8 +1,10 @@
+import json
 import test_tabs { css, wait }
 import ./helpers {
   allowance, canvas, click_at, color_at, color_at_point, drag, move_to, open_game, saved_garden,
 }
 import ./rules/garden { Garden, grow_days, tall, with_trellis }
+import ./rules/sweep
 
 with test_tabs
 
@@ -106,6 +108,40 @@ test "a ring turns green for a pole that its twiner can grip, but not for a leve
   (lit_red, lit_green, _) = color_at(tab, (35, 38))
   expect lit_green > lit_red + 40
   expect allowance(tab) == "3 of 3 left today"
+}
+
+test "a ring that's yet to be grown into gets orange dashes, and doesn't turn green" {
+  garden = Garden(1)
+  tab = open_game(garden: garden)
+  ahead = sweep.rings(garden.balcony.vines[0], garden.balcony.supports)[1]
+  outline = ahead.points.filter(point => point.y > 50.0 and point.x < 35.0)
+  forecast_orange = (217, 96, 10)
+  move_to(tab, (44, 24))
+  tab.pointer_down()
+  expect not outline.any(point => color_at_point(tab, point) == forecast_orange)
+  move_to(tab, (44, 80))
+  expect outline.any(point => color_at_point(tab, point) == forecast_orange)
+  expect not outline.all(point => color_at_point(tab, point) == forecast_orange)
+  (red, green, _) = color_at(tab, (20, 49))
+  expect green < red
+}
+
+test "a ring that a draft crosses stays uncolored if there's no promise" {
+  var garden = Garden(1)
+  for pot in 3..6 { garden.place(tall(:cane, pot)) }
+
+  tab = open_game(garden: garden)
+  move_to(tab, (44, 24))
+  tab.pointer_down()
+  move_to(tab, (44, 80))
+  (red, green, _) = color_at(tab, (22, 36))
+  expect green < red
+
+  // With a support given back, the same draft is promised.
+  garden.remove(2)
+  tab.store(:local, "garden", json.encode(garden))
+  (lit_red, lit_green, _) = color_at(tab, (22, 36))
+  expect lit_green > lit_red + 40
 }
 
 test "night falls at the end of a day, unless motion is to be reduced" {

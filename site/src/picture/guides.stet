@@ -35,25 +35,31 @@ pub fn draw(pen: Pen, garden: Garden, aim: Aim) {
   if aim.pointer is some(at) { draw_cursor(pen, aiming.fixing(at, trellis)) }
 }
 
-// The rings ahead are shown only if the vine could grip the material in hand. A ring turns green
-// when the support that's being drawn is in its way.
+// The rings ahead are shown only if the vine could grip the material in hand. They're drawn first,
+// so that a forecast never covers a promise.
 fn draw_rings(pen: Pen, vine: Vine, rings: [Ring], aim: Aim, is_promised: Bool) {
   is_suited = aim.material is some(material) and vine.genes.suits(material)
-  for ring in rings.filter(ring => ring.is_current or is_suited) {
+  for ring in reverse rings.filter(ring => ring.is_current or is_suited) {
     brush.trace_path(pen, ring.points)
     pen.close_path()
-    if aim.draft is some(draft)
-        and ring.meets(draft, vine.genes)
-        and (is_promised or not ring.is_current) {
+    if ring.is_current and is_promised {
       brush.fill(pen, "#4fe07860")
       brush.stroke(pen, "#12843a", 0.7)
+    } else if ring.is_current {
+      paint_dashed(pen, "#ffffff38", "#3a3050c0", 0.45, [0.6, 1.6])
+    } else if aim.draft is some(draft) and ring.meets(draft, vine.genes) {
+      paint_dashed(pen, "#ffffff14", "#d9600a", 1.0, [2.6, 2.4])
     } else {
-      brush.fill(pen, if ring.is_current { "#ffffff38" } else { "#ffffff14" })
-      pen.set_line_dash([0.6, 1.6])
-      brush.stroke(pen, if ring.is_current { "#3a3050c0" } else { "#3a305070" }, 0.45)
-      pen.set_line_dash(List<F64>())
+      paint_dashed(pen, "#ffffff14", "#3a305070", 0.45, [0.6, 1.6])
     }
   }
+}
+
+fn paint_dashed(pen: Pen, fill_color: Str, line_color: Str, width: F64, dashes: [F64]) {
+  brush.fill(pen, fill_color)
+  pen.set_line_dash(dashes)
+  brush.stroke(pen, line_color, width)
+  pen.set_line_dash(List<F64>())
 }
 
 fn draw_cursor(pen: Pen, at: Point) {
