@@ -61,8 +61,22 @@ pub fn track_of(vine: Vine, supports: Map<Int, Support>) -> Track? {
   if has_room and free <= most_free { track } else { none }
 }
 
+// The end that the vine would make for is more than 5 cm below its tip.
+spec fn is_way_down(hold: Hold, vine: Vine, supports: Map<Int, Support>) -> Bool {
+  supports.get(hold.support_id) is some(support)
+    and vine.tip().at.y - (if hold.way == :to_head { support.head.y } else { support.foot.y }) > 5.0
+}
+
 // What the tip would take hold of, where it is now.
 pub fn next_hold(vine: Vine, supports: Map<Int, Support>) -> Hold? {
+  // A searching tip that has a way takes one, and takes a way down only if every way leads down.
+  claim track_of(vine, supports) is not none or every support_id, _ in supports {
+    if find_on(support_id, vine, supports) is some(other) {
+      result is some(hold)
+        and (is_way_down(other.hold, vine, supports) or not is_way_down(hold, vine, supports))
+    }
+  }
+
   track = track_of(vine, supports) else return best_find(vine, supports)?.hold
   is_due = vine.genes.twines()
     or vine.free_segments() >= joints_between_tendrils
@@ -74,18 +88,22 @@ pub fn next_hold(vine: Vine, supports: Map<Int, Support>) -> Hold? {
 fn best_find(vine: Vine, supports: Map<Int, Support>) -> Track? {
   tip = vine.tip().at
   var finds = List<Track>()
-  for support_id, support in supports {
-    if not support.touches(tip) { continue }
-    is_new = not vine.joints.any(joint => joint.holds(support_id))
-    way = way_along(support, tip, is_new and not vine.genes.twines())
-    track = Track(support, Hold { support_id, way })
-    if may_hold(vine.genes, tip, track.hold, supports)
-        and (is_new or is_worth_retaking(vine, track)) {
-      finds.push(track)
-    }
+  for support_id, _ in supports {
+    if find_on(support_id, vine, supports) is some(track) { finds.push(track) }
   }
 
   finds.max_by(track => track.room_after(tip))
+}
+
+// The way that a searching tip would go along this support, if it touches it and may take it.
+fn find_on(support_id: Int, vine: Vine, supports: Map<Int, Support>) -> Track? {
+  (support, tip) = (supports[support_id], vine.tip().at)
+  if not support.touches(tip) { return none }
+  is_new = not vine.joints.any(joint => joint.holds(support_id))
+  way = way_along(support, tip, is_new and not vine.genes.twines())
+  track = Track(support, Hold { support_id, way })
+  if not may_hold(vine.genes, tip, track.hold, supports) { return none }
+  if is_new or is_worth_retaking(vine, track) { track } else { none }
 }
 
 // A vine goes up a steep support, and along a level one toward its farther end. Tendrils can also
