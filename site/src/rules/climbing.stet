@@ -15,8 +15,11 @@ const end_margin = 1.5
 // A vine returns to a support that it has climbed only if this much of it lies ahead.
 const worth_climbing_again = 20.0
 
+// A support leads down if it ends more than this far below the tip.
+const level_margin = 5.0
+
 // A support as its climber sees it, from the end that's behind.
-pub data Track { hold: Hold, start: Point, forward: Point, length: F64, radius: F64 }
+pub data Track { hold: Hold, start: Point, end: Point, forward: Point, length: F64, radius: F64 }
 
 pub fn Track.new(support: Support, hold: Hold) -> Track {
   (start, end) = match hold.way {
@@ -25,14 +28,14 @@ pub fn Track.new(support: Support, hold: Hold) -> Track {
   }
 
   forward = Point.heading(end.minus(start).angle())
-  Track { hold, start, forward, length: support.length(), radius: support.material.radius }
+  Track { hold, start, end, forward, length: support.length(), radius: support.material.radius }
 }
-
-pub fn Track.end(self) -> Point { @start.plus(@forward.times(@length)) }
 
 pub fn Track.along(self, at: Point) -> F64 { at.minus(@start).dot(@forward) }
 
 fn Track.room_after(self, at: Point) -> F64 { @length - @along(at) }
+
+fn Track.leads_down_from(self, tip: Point) -> Bool { tip.y - @end.y > level_margin }
 
 // A twiner winds close around its support, and more tightly if its grip is strong. A vine with
 // tendrils weaves loosely across it. Both close in on the nail at its end.
@@ -73,6 +76,7 @@ pub fn next_hold(vine: Vine, supports: Map<Int, Support>) -> Hold? {
   claim track_of(vine, supports) is not none or every support_id, _ in supports {
     if find_on(support_id, vine, supports) is some(other) {
       result is some(hold)
+        and find_on(hold.support_id, vine, supports)?.hold == hold
         and (is_way_down(other.hold, vine, supports) or not is_way_down(hold, vine, supports))
     }
   }
@@ -84,19 +88,22 @@ pub fn next_hold(vine: Vine, supports: Map<Int, Support>) -> Hold? {
   if is_due { track.hold } else { none }
 }
 
-// Of the supports that a searching tip may hold, this is the one that leads farthest.
+// Of the supports that a searching tip may hold, this is the one that leads farthest. It
+// leads down only if they all do.
 fn best_find(vine: Vine, supports: Map<Int, Support>) -> Track? {
   tip = vine.tip().at
-  var finds = List<Track>()
-  for support_id, _ in supports {
-    if find_on(support_id, vine, supports) is some(track) { finds.push(track) }
-  }
-
-  finds.max_by(track => track.room_after(tip))
+  finds = supports.keys().filter_map(support_id => find_on(support_id, vine, supports))
+  onward = finds.filter(track => not track.leads_down_from(tip))
+  onward.max_by(track => track.room_after(tip)) else finds.max_by(track => track.room_after(tip))
 }
 
 // The way that a searching tip would go along this support, if it touches it and may take it.
 fn find_on(support_id: Int, vine: Vine, supports: Map<Int, Support>) -> Track? {
+  claim if result is some(track) {
+    track.hold.support_id == support_id
+      and track.leads_down_from(vine.tip().at) == is_way_down(track.hold, vine, supports)
+  }
+
   (support, tip) = (supports[support_id], vine.tip().at)
   if not support.touches(tip) { return none }
   is_new = not vine.joints.any(joint => joint.holds(support_id))

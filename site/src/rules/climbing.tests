@@ -53,3 +53,12 @@ test "of any fan of strings, tendrils take the longest that doesn't lead down, o
   best = ends.last_where(end => end.y >= joint.at.y - 5.0) else ends[2]
   expect taken == Support(:string, hub, best)
 }
+
+test "a string leads down if it ends more than 5 cm below the tip" {
+  (drop, taken_id) = each((5.0, 1), (5.01, 0))
+  pea = Vine(2, Genes { family: :sweet_pea, reach: 30, grip: 1 })
+  tip = pea.tip().at
+  ends = [tip.plus(Point(0.0, 30.0)), tip.plus(Point(60.0, -drop))]
+  strings = Map.of([0, 1], id => (id, Support(:string, tip, ends[id])))
+  expect next_hold(pea, strings)?.support_id == taken_id
+}

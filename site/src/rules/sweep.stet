@@ -20,7 +20,7 @@ pub fn rings(vine: Vine, supports: Map<Int, Support>) -> List<Ring> {
   longest = shoot.longest(vine.genes)
   if climbing.track_of(vine, supports) is some(track) {
     return [longest / 2, longest].map(count => Ring {
-      points: shoot.ring(vine.genes, track.end(), count),
+      points: shoot.ring(vine.genes, track.end, count),
       is_current: false,
     })
   }
