@@ -1,6 +1,6 @@
 import json
 import random
-import test_tabs { BrowserTab, css }
+import test_tabs { BrowserTab, css, wait }
 import ./helpers { canvas, click_at, color_at, drag, move_to, open_game, saved_garden }
 import ./rules/garden { Garden, with_trellis }
 
@@ -106,4 +106,35 @@ test "a string that's tied over a pole can be taken back, and the pole stays" {
   expect color_at(tab, (60, 90)).2 > 150
   click_at(tab, (60, 90))
   expect standing(tab).has(3) and not standing(tab).has(4)
+}
+
+// Pole 2 is at 60 and pole 3 at 67, so the shears reach both from between them.
+fn close_poles() -> BrowserTab {
+  var garden = with_trellis([])
+  for x in [60.0, 67.0] {
+    garden.place(Support(:pole, Point(x, 100.0), Point(x, 170.0)))
+  }
+
+  tab = open_game(garden: garden)
+  tab.click("Shears")
+  tab
+}
+
+test "a double click of the shears cuts once, and a later click cuts again" {
+  tab = close_poles()
+  click_at(tab, (61, 140))
+  wait(150ms)
+  click_at(tab, (61, 140))
+  expect standing(tab) == [3]
+  wait(450ms)
+  click_at(tab, (61, 140))
+  expect standing(tab) == []
+}
+
+test "two quick clicks of the shears in different places cut twice" {
+  tab = close_poles()
+  click_at(tab, (61, 140))
+  wait(150ms)
+  click_at(tab, (67, 110))
+  expect standing(tab) == []
 }
