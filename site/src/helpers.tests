@@ -39,6 +39,11 @@ pub fn move_to(tab: BrowserTab, place: (Int, Int)) {
   tab.point_at(canvas, x, y)
 }
 
+pub fn touch_at(tab: BrowserTab, place: (Int, Int)) {
+  (x, y) = pixel_of(tab, point_of(place))
+  tab.finger_down(canvas, x, y)
+}
+
 pub fn drag(tab: BrowserTab, from: (Int, Int), to: (Int, Int)) {
   move_to(tab, from)
   tab.pointer_down()

@@ -1,8 +1,8 @@
 import json
 import random
 import test_tabs { BrowserTab, css, wait }
-import ./helpers { canvas, click_at, color_at, drag, move_to, open_game, saved_garden }
-import ./rules/garden { Garden, with_trellis }
+import ./helpers { canvas, click_at, color_at, drag, move_to, open_game, saved_garden, touch_at }
+import ./rules/garden { Garden, with_stack, with_trellis }
 
 with test_tabs
 
@@ -137,4 +137,40 @@ test "two quick clicks of the shears in different places cut twice" {
   wait(150ms)
   click_at(tab, (67, 110))
   expect standing(tab) == []
+}
+
+test "in any run of presses, the shears ignore just those that closely follow a cut" {
+  set_time_limit(120s)
+  tab = open_game(garden: with_stack(Support(:pole, Point(60.0, 100.0), Point(60.0, 170.0)), 40))
+  tab.click("Shears")
+
+  // Each cut is its time in milliseconds, and its height on the stack.
+  var rng = random.new(each(0..2)), now = 0, cuts = List<(Int, Int)>()
+  heights = [140, 140, 144, 146, 120]
+  for _ in 0..40 {
+    (pause, held) = ([0, 100, 150, 250, 400][rng.below(5)], [0, 0, 100, 300][rng.below(4)])
+    (from, by) = (heights[rng.below(5)], ["mouse", "mouse", "finger", "enter"][rng.below(4)])
+    to = if by == "mouse" and held > 0 { heights[rng.below(5)] } else { from }
+    wait(Duration.from_ms(pause))
+    now += pause
+    is_ignored =
+      by != "enter" and cuts.any(((time, height)) => now - time < 500 and (from - height).abs() < 5)
+    if by == "finger" { touch_at(tab, (61, from)) } else { move_to(tab, (61, from)) }
+    if by == "mouse" { tab.pointer_down() }
+    wait(Duration.from_ms(held))
+    now += held
+    match by {
+      "finger" => tab.finger_up()
+      "enter" => tab.press_in(canvas, "enter")
+      else => {
+        move_to(tab, (61, to))
+        tab.pointer_up()
+      }
+    }
+
+    if not is_ignored { cuts.push((now, to)) }
+    expect standing(tab).size == 40 - cuts.size
+  }
+
+  expect 20 < cuts.size < 36
 }

@@ -48,6 +48,15 @@ pub fn with_trellis(materials: [Material]) -> Garden {
   garden
 }
 
+// More of one support than a season would allow, each over the last.
+pub fn with_stack(support: Support, count: Int) -> Garden {
+  var garden = with_trellis([])
+  for _ in 0..count { garden.balcony.add(support) }
+
+  garden.first_id_today = garden.balcony.next_support_id
+  garden
+}
+
 test "three supports may be placed each day, and only today's are given back" {
   var garden = Garden(1)
   for pot in 0..3 { garden.place(tall(:cane, pot)) }
