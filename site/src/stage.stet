@@ -16,13 +16,13 @@ pub view Stage() {
   fn press(event: PointerEvent) {
     if event.button != 0 or @pressed_id is not none { return }
     @pressed_id = event.id
-    tools.press(place_of(event))
+    tools.press_by_pointer(place_of(event), event.time_stamp)
   }
 
   fn release(event: PointerEvent) {
     if @pressed_id != event.id { return }
     @pressed_id = none
-    tools.release(place_of(event))
+    tools.release(place_of(event), event.time_stamp)
   }
 
   fn cancel() {
@@ -72,7 +72,7 @@ fn use_key(event: KeyEvent) {
     // No tool is used at a place that the gardener hasn't been shown.
     if tools.pointer is none { return tools.point_at(at) }
     tools.press(at)
-    tools.release(at)
+    tools.release(at, event.time_stamp)
   }
 }
 

@@ -1,7 +1,7 @@
 // The tool in the gardener's hand, and the gesture that's under way. A support is placed by one
 // drag, or by a click at each end.
 import ./play
-import ./rules/aiming
+import ./rules/aiming { Cut }
 import ./rules/point { Point }
 import ./rules/support { Material, Support }
 
@@ -23,6 +23,7 @@ type Gesture =
 pub var tool = Tool.build(:pole)
 pub var pointer: Point? = none
 var gesture = Gesture.idle
+var recent_cuts: List<Cut> = []
 
 // The support that would be placed, if the gesture ended now.
 pub live draft: Support? = match (@tool, @gesture) {
@@ -60,11 +61,22 @@ pub fn press(at: Point) {
   }
 }
 
-pub fn release(at: Point) {
+// A mouse or a finger often presses twice where one cut was meant, so the shears ignore the second.
+pub fn press_by_pointer(at: Point, time_ms: F64) {
+  press(at)
+  if @gesture == :cutting and @recent_cuts.any(cut => cut.is_repeated_by(at, time_ms)) { cancel() }
+}
+
+pub fn release(at: Point, time_ms: F64) {
   @pointer = at
   match @gesture {
     :cutting => {
-      if @doomed is some(id) { play.remove(id) }
+      if @doomed is some(id) {
+        play.remove(id)
+        @recent_cuts.retain(cut => cut.is_recent(time_ms))
+        @recent_cuts.push(Cut { at, time_ms })
+      }
+
       cancel()
     }
     :dragging(start) if start.distance_to(at) < click_slop => click(start)

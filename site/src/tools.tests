@@ -89,7 +89,12 @@ test "in any mix of keys and mouse, a support goes only by a whole cut while it'
     left = standing(tab)
     expect [2, 3].filter(id => not left.has(id)) == cut
     cuts += cut.size
-    if left != [2, 3] { tab.store(:local, "garden", json.encode(garden)) }
+    if left != [2, 3] {
+      tab.store(:local, "garden", json.encode(garden))
+
+      // Any sooner, the next press could be the rest of a double click.
+      wait(500ms)
+    }
   }
 
   expect cuts > 0
