@@ -10,7 +10,7 @@ pub view Help() {
     </dd>
     <dt>"Green is a promise, and orange a forecast"</dt>
     <dd>
-      "If a tip's ring turns solid green as you place a support, it takes hold within a day, unless you cut something. If a fainter ring turns dashed orange, the tip has yet to grow that far, and may miss."
+      "If a tip's ring turns solid green as you place a support, the tip takes hold within a day, unless you cut something. If a fainter ring turns dashed orange, the tip has yet to grow that far, and may miss."
     </dd>
     <dt>"Match the habit"</dt>
     <dd>

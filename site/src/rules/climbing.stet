@@ -88,8 +88,8 @@ pub fn next_hold(vine: Vine, supports: Map<Int, Support>) -> Hold? {
   if is_due { track.hold } else { none }
 }
 
-// Of the supports that a searching tip may hold, this is the one that leads farthest. It
-// leads down only if they all do.
+// Of the supports that a searching tip may hold, this is the one that leads farthest. It leads down
+// only if they all do.
 fn best_find(vine: Vine, supports: Map<Int, Support>) -> Track? {
   tip = vine.tip().at
   finds = supports.keys().filter_map(support_id => find_on(support_id, vine, supports))

@@ -210,3 +210,9 @@ test "a garden that was saved before tips could wait still opens, and none is wa
   expect not saved.contains("grows_again_at")
   expect json.try_decode<Garden>(saved) == garden
 }
+
+test "a saved garden is refused if a vine would wait for more than a day" {
+  (ticks, opens) = each((420, true), (421, false))
+  saved = json.encode(Garden(1)).replace(`"grows_again_at":[0,`, `"grows_again_at":[` + "{ticks},")
+  expect (json.try_decode<Garden>(saved) is not none) == opens
+}

@@ -32,8 +32,7 @@ pub fn rings(vine: Vine, supports: Map<Int, Support>) -> List<Ring> {
   [current, Ring { points: shoot.ring(vine.genes, from, longest), is_current: false }]
 }
 
-// This alone doesn't mean that the tip will take it, since a ring moves as its stem grows or
-// droops.
+// The tip may still miss it, since a ring moves as its stem grows or droops.
 pub fn Ring.meets(self, support: Support, genes: Genes) -> Bool {
   genes.can_grip(support) and @points.any(point => support.touches(point))
 }
