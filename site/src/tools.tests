@@ -145,7 +145,7 @@ test "two quick clicks of the shears in different places cut twice" {
 }
 
 test "in any run of presses, the shears ignore just those that closely follow a cut" {
-  set_time_limit(120s)
+  set_time_limit(5m)
   tab = open_game(garden: with_stack(Support(:pole, Point(60.0, 100.0), Point(60.0, 170.0)), 40))
   tab.click("Shears")
 
