@@ -31,7 +31,7 @@ pub view Almanac(years: List<PastYear>) {
   <data_table.Table
     table={@table}
     label="Past years"
-    empty="Your first year goes here once you've sown its seeds."
+    empty="Your first harvest goes here as soon as its season ends."
   >
     view cell(row, field) {
       match field {

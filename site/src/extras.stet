@@ -16,7 +16,7 @@ type Reading = almanac | help
 
 pub view Extras() {
   var reading: Reading? = none
-  live past_years = play.garden.past_years
+  live harvests = play.garden.harvests()
 
   fn open(chosen: Reading) {
     play.pause()
@@ -45,7 +45,7 @@ pub view Extras() {
     </menus.Menu>
   </div>
   if @reading == :almanac {
-    <Leaflet title="Almanac" on.close={@reading = none}><Almanac years={@past_years}/></Leaflet>
+    <Leaflet title="Almanac" on.close={@reading = none}><Almanac years={@harvests}/></Leaflet>
   } else if @reading == :help {
     <Leaflet title="How to play" on.close={@reading = none}>
       <Help/>

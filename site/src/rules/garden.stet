@@ -276,6 +276,15 @@ pub fn Garden.growth_progress(self, vine: Vine) -> F64 {
   if @is_held_back(vine.pot) { 1.0 } else { F64(@age % @pace(vine) + 1) / F64(@pace(vine)) }
 }
 
+pub fn Garden.has_harvest(self) -> Bool { @is_over() and @seed_count() > 0 }
+
+// The almanac's pages. A harvest has one as soon as its season ends.
+pub fn Garden.harvests(self) -> List<PastYear> {
+  if not @has_harvest() { return @past_years }
+  vines = @balcony.vines.map(vine => PastVine { genes: vine.genes, seeds: vine.seed_count() })
+  @past_years + [PastYear { vines }]
+}
+
 // Sows the harvest under the same trellis. If there was none, it's the same year over again.
 pub fn Garden.replant(edit self) {
   claim identical(@balcony.supports, old @balcony.supports)
@@ -299,6 +308,7 @@ pub fn Garden.replant(edit self) {
   claim if old @is_over() { @age == 0 }
 
   // The almanac keeps its pages, and the new one has each vine's genes and seeds.
+  claim identical(@harvests(), old @harvests())
   claim every y, past in old @past_years { identical(@past_years[y], past) }
   claim if has_harvest {
     recorded = @past_years[@past_years.size - 1].vines
@@ -313,11 +323,8 @@ pub fn Garden.replant(edit self) {
     @balcony.sow(vines.map(vine => Seed { pot: vine.pot, genes: vine.genes }))
   } else {
     var rng = random.stream(@luck, @year())
+    @past_years = @harvests()
     @balcony.sow(harvest.next_seeds(vines, edit rng))
-    @past_years.push(PastYear {
-      vines: vines.map(vine => PastVine { genes: vine.genes, seeds: vine.seed_count() }),
-    })
-
     @shadow = Shadow.for_year(@year(), edit rng)
   }
 
