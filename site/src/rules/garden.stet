@@ -9,6 +9,7 @@ import ./calendar { Age, ticks_per_day }
 import ./genes { Family, Genes }
 import ./growth
 import ./harvest
+import ./plan { Move, Objection, Plan }
 import ./point { Point }
 import ./shadow { Shadow }
 import ./support { Support }
@@ -44,6 +45,7 @@ pub type Garden {
   // A tip that has been promised a support doesn't grow until the clock reads this, by when it has
   // taken hold. It could otherwise outgrow its ring before it came round.
   grows_again_at: [Size; pot_count] = [0; pot_count],
+  pub readonly plan: Plan = Plan(),
 }
   // allow(slow-guard): With six pots, it's settled by the seventh vine.
   claim @balcony.is_well_planted()
@@ -285,12 +287,48 @@ pub fn Garden.harvests(self) -> List<PastYear> {
   @past_years + [PastYear { vines }]
 }
 
-// Sows the harvest under the same trellis. If there was none, it's the same year over again.
+// The sowing that the plan starts as, and the shadow that it will grow under.
+fn Garden.unplanned_spring(self) -> (List<Seed>, Shadow) {
+  if @seed_count() == 0 {
+    return (@balcony.vines.map(vine => Seed { pot: vine.pot, genes: vine.genes }), @shadow)
+  }
+
+  var rng = random.stream(@luck, @year())
+  seeds = harvest.next_seeds(@balcony.vines, edit rng)
+  (seeds, Shadow.for_year(@year() + 1, edit rng))
+}
+
+// What the plan shows, from left to right.
+pub fn Garden.planned_seeds(self) -> List<Seed> {
+  first = @unplanned_spring().0
+  wall.pots.filter_map(pot => @plan.seed_for(pot, first))
+}
+
+pub fn Garden.revise(edit self, move: Move) {
+  claim identical(self, Garden { ..old self, plan: @plan })
+  claim if fails { identical(self, old self) } else { @is_over() }
+
+  if not @is_over() { fail Objection.season_not_over }
+  @plan.make(move)
+}
+
+// Sows the plan under the same trellis. If there was no harvest, it's the same year over again.
 pub fn Garden.replant(edit self) {
   claim identical(@balcony.supports, old @balcony.supports)
   claim if old @is_over() { @balcony.is_seedless() } else { identical(self, old self) }
+
+  // Each pot comes up with just what the plan showed.
+  claim if old @is_over() {
+    planned = old @planned_seeds()
+    @balcony.vines.size == planned.size and every v, vine in @balcony.vines {
+      vine.pot == planned[v].pot and vine.genes == planned[v].genes
+    }
+  }
+
   claim if @year() == old @year() {
-    @balcony.vines.map(vine => vine.genes) == (old @balcony.vines).map(vine => vine.genes)
+    every again in @balcony.vines {
+      any was in old @balcony.vines { again.genes == was.genes }
+    }
   } else {
     every child in @balcony.vines {
       any parent in old @balcony.vines { harvest.is_child_of(child.genes, parent) }
@@ -301,8 +339,10 @@ pub fn Garden.replant(edit self) {
   spec has_harvest = old @is_over() and old @seed_count() > 0
   claim @past_years.size == (old @past_years).size + (if has_harvest { 1 } else { 0 })
   claim if has_harvest { @balcony.vines.size == min(6, old @seed_count()) }
-  claim if not has_harvest {
-    @balcony.vines.map(vine => vine.pot) == (old @balcony.vines).map(vine => vine.pot)
+  claim if not has_harvest and old @plan == Plan() {
+    @balcony.vines.size == (old @balcony.vines).size and every was in old @balcony.vines {
+      any again in @balcony.vines { again.pot == was.pot and again.genes == was.genes }
+    }
   }
 
   claim if old @is_over() { @age == 0 }
@@ -318,15 +358,7 @@ pub fn Garden.replant(edit self) {
   }
 
   if not @is_over() { return }
-  vines = @balcony.vines
-  if @seed_count() == 0 {
-    @balcony.sow(vines.map(vine => Seed { pot: vine.pot, genes: vine.genes }))
-  } else {
-    var rng = random.stream(@luck, @year())
-    @past_years = @harvests()
-    @balcony.sow(harvest.next_seeds(vines, edit rng))
-    @shadow = Shadow.for_year(@year(), edit rng)
-  }
-
-  self = spring(@luck, @balcony, @shadow, @past_years)
+  (seeds, shadow, past_years) = (@planned_seeds(), @unplanned_spring().1, @harvests())
+  @balcony.sow(seeds)
+  self = spring(@luck, @balcony, shadow, past_years)
 }

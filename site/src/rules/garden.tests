@@ -32,6 +32,13 @@ pub fn with_seeds(counts: [Int]) -> Garden {
   garden
 }
 
+// The same garden, once its season is over.
+pub fn at_harvest(counts: [Int]) -> Garden {
+  var garden = with_seeds(counts)
+  garden.grow()
+  garden
+}
+
 // A support that goes from a pot to the top of the wall.
 pub fn tall(material: Material, pot: Pot) -> Support {
   root = wall.root_of(pot)

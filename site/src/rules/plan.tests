@@ -1,0 +1,89 @@
+import json
+import ../helpers { played_for }
+import ./garden { Garden, at_harvest }
+import ./genes { Genes }
+import ./point { Point }
+import ./support { Material }
+
+// Pots are numbered from 1 in these lines, as they are on the page.
+fn line(pot: Pot, genes: Genes) -> Text {
+  "{pot + 1} {genes.family.name} {genes.reach}/{genes.grip}"
+}
+
+fn planned(garden: Garden) -> List<Text> {
+  garden.planned_seeds().map(seed => line(seed.pot, seed.genes))
+}
+
+fn growing(garden: Garden) -> List<Text> {
+  garden.balcony.vines.map(vine => line(vine.pot, vine.genes))
+}
+
+fn marked(garden: Garden) -> List<Int> {
+  seeds = garden.planned_seeds().filter(seed => has_nothing_to_grip(seed, garden.balcony.supports))
+  seeds.map(seed => seed.pot + 1)
+}
+
+const first_plan: List<Text> = [
+  "1 morning_glory 36/6", "2 morning_glory 34/4", "3 honeysuckle 42/2", "4 passionflower 28/5",
+  "5 passionflower 32/3", "6 snake_gourd 38/7",
+]
+
+test "a plan that isn't changed gives the year that sowing gave before there were plans" {
+  var garden = played_for(10)
+  expect planned(garden) == first_plan and marked(garden) == [2, 5]
+  garden.replant()
+  expect growing(garden) == first_plan
+  expect garden.shadow.edge.size == 24
+  expect garden.shadow.edge[22] == Point(333.0, 124.0)
+}
+
+test "the marks follow swaps and cuts, and the swapped seeds come up" {
+  var garden = played_for(10)
+  garden.revise(:swap(1, 4))
+  expect marked(garden) == []
+
+  // This is the string from (86, 24) to (76, 100).
+  garden.remove(3)
+  expect marked(garden) == [2]
+  shown = planned(garden)
+  expect (shown[1], shown[4]) == ("2 passionflower 32/3", "5 morning_glory 34/4")
+  garden.replant()
+  expect growing(garden) == shown and garden.plan == Plan()
+}
+
+test "an empty pot can be swapped, and starting again undoes every swap" {
+  var garden = at_harvest([2, 0, 1, 0, 0, 0])
+  before = garden
+  for (a, b) in [(0, 3), (4, 5), (2, 2)] { garden.revise(:swap(a, b)) }
+  expect garden.planned_seeds().map(seed => seed.pot + 1) == [2, 3, 4]
+  garden.revise(:start_again)
+  expect garden == before
+}
+
+test "the plan can't be changed during a season" {
+  var garden = Garden(1)
+  expect garden.revise(:swap(0, 1)) fails Objection.season_not_over
+}
+
+// The morning glory's stem leaves the soil at (35, 22), and it reaches 30 cm.
+fn is_marked_with(material: Material, from: (F64, F64), to: (F64, F64)) -> Bool {
+  var supports = Map<Int, Support>()
+  supports[0] = Support(material, Point(from.0, from.1), Point(to.0, to.1))
+  seed = Seed { pot: 0, genes: Genes { family: :morning_glory, reach: 30, grip: 3 } }
+  has_nothing_to_grip(seed, supports)
+}
+
+test "a mark goes by the nearest part of a center line, and only of a support that suits" {
+  expect not is_marked_with(:pole, (65.0, 6.0), (65.0, 70.0))
+  expect is_marked_with(:pole, (65.1, 6.0), (65.1, 70.0))
+  expect not is_marked_with(:pole, (35.0, 52.0), (35.0, 90.0))
+  expect is_marked_with(:pole, (35.0, 52.1), (35.0, 90.0))
+  expect is_marked_with(each(Material.cane, Material.string), (35.0, 22.0), (35.0, 90.0))
+  expect is_marked_with(:pole, (35.0, 22.0), (90.0, 30.0))
+}
+
+test "a saved plan is refused if it would sow a seed twice" {
+  saved = json.encode(at_harvest([1]))
+  expect json.try_decode<Garden>(saved.replace("[0,1,2,3,4,5]", "[1,0,2,3,4,5]")) is not none
+  expect json.try_decode<Garden>(saved.replace("[0,1,2,3,4,5]", "[0,0,2,3,4,5]")) is none
+}
