@@ -34,6 +34,11 @@ html, body, .game { background: #faf4e8; }
 
 h1 { margin: 0; font-size: clamp(1.3rem, 5vw, 1.8rem); font-style: italic; color: #24512b; }
 
+/* The wall stays in view while a long plan scrolls past it. */
+@media (width > 900px) {
+  .workspace { position: sticky; top: 0.5rem; }
+}
+
 @media (max-width: 900px) {
   .game { grid-template-columns: minmax(0, 1fr); padding-inline: 0.5rem; }
   .advice { min-height: 2lh; }

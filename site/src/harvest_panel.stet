@@ -3,6 +3,7 @@ import fields
 import icons { Icon }
 import extra/data_table { column }
 import ./flower_icon { FlowerIcon }
+import ./planned_pots { PlannedPots }
 import ./play
 import ./rules/genes { Family }
 import ./rules/harvest
@@ -25,25 +26,26 @@ fn yields(vines: [Vine]) -> List<Yield> {
   rows.sorted_by(row => -row.seeds)
 }
 
-fn pots_of(family: Family, rows: [Yield]) -> Int {
-  rows.filter(row => row.family == family).sum(row => row.pots_won)
-}
-
-fn verdict(rows: [Yield]) -> Text {
-  most = Family.all.map(family => pots_of(family, rows)).max() else 0
-  leaders = Family.all.filter(family => pots_of(family, rows) == most)
+// Each list has a family for each pot, of this year and of the next.
+fn verdict(grown: [Family], planned: [Family]) -> Text {
+  most = Family.all.map(family => pots_of(family, planned)).max() else 0
+  leaders = Family.all.filter(family => pots_of(family, planned) == most)
   names = wording.listed(leaders.map(family => "the {family.label.lower_ascii()}"))
   if most == wall.pot_count { return "The whole balcony belongs to {names}." }
-  if rows.all(row => leaders.has(row.family)) and leaders.size > 1 {
+  if (grown + planned).all(family => leaders.has(family)) and leaders.size > 1 {
     return "Next year, the families have equal shares."
   }
 
   "Next year, the most pots go to {names}."
 }
 
+fn pots_of(family: Family, planned: [Family]) -> Int { planned.count(other => other == family) }
+
 pub view HarvestPanel() {
   live seeds = play.garden.seed_count()
   live year = play.garden.year()
+  live grown = play.garden.balcony.vines.map(vine => vine.genes.family)
+  live planned = play.garden.planned_seeds()
 
   <section class="harvest" aria-label="Harvest">
     if @seeds == 0 {
@@ -51,17 +53,31 @@ pub view HarvestPanel() {
       <p>
         "No flower ripened in the sun. Your trellis stays up, so try again and build it higher."
       </p>
-      <button class="primary" on.click={play.replant()}>"Try year {@year} again"</button>
     } else {
       <h2>"A harvest of {@seeds.with_noun("seed", "seeds")}"</h2>
       <Yields rows={yields(play.garden.balcony.vines)}/>
+    }
+    <h3>"The plan"</h3>
+    <PlannedPots seeds={@planned}/>
+    if @seeds > 0 {
+      <p class="verdict" aria-live="polite">
+        {verdict(@grown, @planned.map(seed => seed.genes.family))}
+      </p>
       <p class="muted">
         "Each seed takes after its parent. The trellis stays, but the street's shadow will change."
       </p>
-      <button class="primary" on.click={play.replant()}>
-        <Icon name={icons.sprout}/>"Sow year {@year + 1}"
-      </button>
     }
+    <button on.click={play.revise(:start_again)}>
+      <Icon name={icons.rotate_ccw}/>"Start the plan again"
+    </button>
+    <button class="primary" on.click={play.replant()}>
+      if @seeds == 0 {
+        "Try year {@year} again"
+      } else {
+        <Icon name={icons.sprout}/>
+        "Sow year {@year + 1}"
+      }
+    </button>
   </section>
 }
 
@@ -73,7 +89,6 @@ view Yields(rows: List<Yield>) {
   ]
   live table = data_table.table(rows, row => "{row.pot}", @columns)
 
-  <p class="verdict">{verdict(rows)}</p>
   <data_table.Table table={@table} label="Seeds by vine" cards={false}>
     view cell(row, field) {
       if field == "family" {

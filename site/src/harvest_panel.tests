@@ -39,10 +39,8 @@ test "a year with no seeds can be tried again" with test_tabs {
 }
 
 fn verdict_for(peas: Int, beans: Int) -> Text {
-  verdict([
-    Yield { pot: 0, family: :sweet_pea, seeds: peas, pots_won: peas },
-    Yield { pot: 1, family: :runner_bean, seeds: beans, pots_won: beans },
-  ])
+  planned = List.filled(peas, Family.sweet_pea) + List.filled(beans, Family.runner_bean)
+  verdict([:sweet_pea, :runner_bean], planned)
 }
 
 expect verdict_for(0, 6) == "The whole balcony belongs to the runner bean."

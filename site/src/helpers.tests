@@ -26,6 +26,49 @@ pub fn allowance(tab: BrowserTab) -> Text { tab.texts(css(".allowance")).join(""
 
 pub fn advice(tab: BrowserTab) -> Text { tab.texts(css(".advice")).join("") }
 
+// Opens a menu of pots, and picks one. Pots are numbered from 1.
+pub fn choose_pot(tab: BrowserTab, menu: Str, pot: Int) {
+  tab.click(menu)
+  tab.click(css("[role=menuitem]", text: tab.texts(css("#plan h4"))[pot - 1]))
+}
+
+pub fn swap(tab: BrowserTab, a: Int, b: Int) { choose_pot(tab, "Swap pot {a} with", b) }
+
+// The rows of "plan", "spares" or "tin", each as its title and its genes.
+pub fn seed_rows(tab: BrowserTab, list: Str) -> List<Text> {
+  titles = tab.texts(css("#{list} h4"))
+  List.filled_by(titles.size, i => {
+    ([titles[i]] + tab.texts(css("#{list} li:nth-child({i + 1}) .genes"))).join(" · ")
+  })
+}
+
+// The pots whose row in a list says these words.
+pub fn pots_saying(tab: BrowserTab, words: Str, list: Str = "#plan") -> List<Int> {
+  rows = tab.texts(css("{list} > li"))
+  List.filled_by(rows.size, i => Int(i + 1)).filter(pot => rows[pot - 1].contains(words))
+}
+
+pub fn marked_pots(tab: BrowserTab) -> List<Int> { pots_saying(tab, "Nothing to grip") }
+
+// Each card's title and genes, in the form that `seed_rows` gives the plan.
+pub fn card_rows(tab: BrowserTab) -> List<Text> {
+  (traits, grips) = (tab.texts(css(".traits")), tab.texts(css(".grip")))
+  List.filled_by(traits.size, i => {
+    title = tab.texts(css(".vines h2"))[i]
+    "Pot {title[..1]}:{title[1..]} · {traits[i]} · {grips[i].cut(':').0.lower_ascii()}"
+  })
+}
+
+// The plan that `played_for(10)` starts with.
+pub const first_plan: List<Text> = [
+  "Pot 1: Morning glory · Right-handed twiner · reach 36 cm · grip 6",
+  "Pot 2: Morning glory · Right-handed twiner · reach 34 cm · grip 4",
+  "Pot 3: Honeysuckle · Left-handed twiner · reach 42 cm · grip 2",
+  "Pot 4: Passionflower · Tendrils · reach 28 cm · grip 5",
+  "Pot 5: Passionflower · Tendrils · reach 32 cm · grip 3",
+  "Pot 6: Snake gourd · Tendrils · reach 38 cm · grip 7",
+]
+
 // A place is on the wall, in centimeters.
 fn point_of(place: (Int, Int)) -> Point { Point(F64(place.0), F64(place.1)) }
 

@@ -5,6 +5,7 @@ import ./effects
 import ./rules/calendar
 import ./rules/garden { Garden, Refusal }
 import ./rules/news
+import ./rules/plan { Move }
 import ./rules/support { Support }
 import ./rules/wall { Pot }
 import ./wording
@@ -58,6 +59,14 @@ pub fn remove(support_id: Int) {
 
 pub fn water(pots: [Pot]) {
   with_news(() => for pot in pots { @garden.pour(pot) })
+  save()
+}
+
+pub fn revise(move: Move) {
+  @garden.revise(move) catch objection {
+    return toasts.show(wording.objection(objection), kind: :warning)
+  }
+
   save()
 }
 

@@ -1,9 +1,12 @@
 // The words for things in the garden.
+import ./rules/balcony { Seed }
 import ./rules/garden { Refusal }
 import ./rules/genes { Genes, Habit }
 import ./rules/growth { Activity }
+import ./rules/plan { Objection }
 import ./rules/support { Material }
 import ./rules/vine { Vine }
+import ./rules/wall { Pot }
 
 pub const unreadable_garden =
   "Your saved balcony couldn't be read. If you play on, this one will take its place."
@@ -15,10 +18,23 @@ pub table refusal(reason: Refusal) -> Str {
   :too_short       => "That's too short to climb. Drag a little farther."
 }
 
+pub table objection(reason: Objection) -> Str {
+  :season_not_over => "The plan and the tin can't be changed until the season is over."
+}
+
 pub table habit(habit: Habit) -> Str {
   :twining(:left)  => "Left-handed twiner"
   :twining(:right) => "Right-handed twiner"
   :tendrils        => "Tendrils"
+}
+
+pub fn traits(genes: Genes) -> Text {
+  "{habit(genes.family.habit)} · reach {genes.reach} cm · grip {genes.grip}"
+}
+
+pub fn planned_pot(pot: Pot, seeds: [Seed]) -> Text {
+  seed = seeds.first_where(seed => seed.pot == pot) else return "Pot {pot + 1}: empty"
+  "Pot {pot + 1}: {seed.genes.family.label}"
 }
 
 pub fn activity(activity: Activity) -> Text {
