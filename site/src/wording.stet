@@ -20,6 +20,9 @@ pub table refusal(reason: Refusal) -> Str {
 
 pub table objection(reason: Objection) -> Str {
   :season_not_over => "The plan and the tin can't be changed until the season is over."
+  :not_on_offer => "That seed is no longer on offer."
+  :tin_full => "The tin is full. Throw a seed out to make room."
+  :not_in_tin => "That seed is no longer in the tin."
 }
 
 pub table habit(habit: Habit) -> Str {

@@ -8,8 +8,8 @@ import ./balcony { Balcony, Seed }
 import ./calendar { Age, ticks_per_day }
 import ./genes { Family, Genes }
 import ./growth
-import ./harvest
-import ./plan { Move, Objection, Plan }
+import ./harvest { Spare }
+import ./plan { Move, Objection, Plan, Tin }
 import ./point { Point }
 import ./shadow { Shadow }
 import ./support { Support }
@@ -45,7 +45,7 @@ pub type Garden {
   // A tip that has been promised a support doesn't grow until the clock reads this, by when it has
   // taken hold. It could otherwise outgrow its ring before it came round.
   grows_again_at: [Size; pot_count] = [0; pot_count],
-  pub readonly plan: Plan = Plan(),
+  pub readonly plan: Plan = Plan([]),
 }
   // allow(slow-guard): With six pots, it's settled by the seventh vine.
   claim @balcony.is_well_planted()
@@ -63,7 +63,7 @@ pub fn Garden.new(luck: u32) -> Garden {
   balcony.sow(wall.pots.map(pot => Seed { pot, genes: Genes.founder(Family.all[pot], edit rng) }))
   balcony.add(Support(:pole, Point(145.0, 4.0), Point(140.0, 82.0)))
   balcony.add(Support(:string, Point(191.0, 24.0), Point(214.0, 88.0)))
-  spring(luck, balcony, Shadow.for_year(1, edit rng), [])
+  spring(luck, balcony, Shadow.for_year(1, edit rng), [], [])
 }
 
 // The two vines with the example supports have already climbed them, and are searching again.
@@ -88,12 +88,20 @@ fn spring(
   take sown: Balcony,
   take shadow: Shadow,
   take past_years: List<PastYear>,
+  tin: Tin,
 ) -> Garden {
   proved require sown.is_well_planted() and sown.supports.size <= most_supports
 
   for index in 0..sown.vines.size { growth.sprout(edit sown, index) }
 
-  Garden { luck, first_id_today: sown.next_support_id, balcony: sown, shadow, past_years }
+  Garden {
+    luck,
+    first_id_today: sown.next_support_id,
+    balcony: sown,
+    shadow,
+    past_years,
+    plan: Plan(tin),
+  }
 }
 
 pub fn Garden.year(self) -> Int { @past_years.size + 1 }
@@ -304,12 +312,19 @@ pub fn Garden.planned_seeds(self) -> List<Seed> {
   wall.pots.filter_map(pot => @plan.seed_for(pot, first))
 }
 
+// This harvest's spares. They have dice of their own, so they change neither the sowing nor the
+// shadow.
+pub fn Garden.spares(self) -> List<Spare> {
+  var rng = random.stream(@luck, -@year())
+  harvest.spares(@balcony.vines, @year(), edit rng)
+}
+
 pub fn Garden.revise(edit self, move: Move) {
   claim identical(self, Garden { ..old self, plan: @plan })
   claim if fails { identical(self, old self) } else { @is_over() }
 
   if not @is_over() { fail Objection.season_not_over }
-  @plan.make(move)
+  @plan.make(move, @spares())
 }
 
 // Sows the plan under the same trellis. If there was no harvest, it's the same year over again.
@@ -339,7 +354,7 @@ pub fn Garden.replant(edit self) {
   spec has_harvest = old @is_over() and old @seed_count() > 0
   claim @past_years.size == (old @past_years).size + (if has_harvest { 1 } else { 0 })
   claim if has_harvest { @balcony.vines.size == min(6, old @seed_count()) }
-  claim if not has_harvest and old @plan == Plan() {
+  claim if not has_harvest and (old @plan).is_unchanged() {
     @balcony.vines.size == (old @balcony.vines).size and every was in old @balcony.vines {
       any again in @balcony.vines { again.pot == was.pot and again.genes == was.genes }
     }
@@ -359,6 +374,7 @@ pub fn Garden.replant(edit self) {
 
   if not @is_over() { return }
   (seeds, shadow, past_years) = (@planned_seeds(), @unplanned_spring().1, @harvests())
+  tin = @plan.tin_after(past_years.size + 1)
   @balcony.sow(seeds)
-  self = spring(@luck, @balcony, shadow, past_years)
+  self = spring(@luck, @balcony, shadow, past_years, tin)
 }

@@ -13,12 +13,17 @@ pub fn grow_days(edit garden: Garden, days: Int, is_watered: Bool = true) {
 pub fn sown_with(seeds: [Seed]) -> Garden {
   var balcony = Balcony()
   balcony.sow(seeds)
-  spring(1, balcony, Garden(1).shadow, [])
+  spring(1, balcony, Garden(1).shadow, [], [])
 }
 
 // A garden one tick before its harvest, whose vines have these many seeds and one unripe flower.
 pub fn with_seeds(counts: [Int]) -> Garden {
   var garden = Garden(1)
+  ripen(edit garden, counts)
+  garden
+}
+
+fn ripen(edit garden: Garden, counts: [Int]) {
   for index, count in counts {
     for joint in 1..=count { garden.balcony.bloom(index, joint) }
   }
@@ -29,13 +34,17 @@ pub fn with_seeds(counts: [Int]) -> Garden {
   for index in 0..counts.size { garden.balcony.bloom(index, 0) }
 
   garden.age = calendar.season_end - 1
-  garden
 }
 
-// The same garden, once its season is over.
-pub fn at_harvest(counts: [Int]) -> Garden {
-  var garden = with_seeds(counts)
+// Takes a garden that has just been sown to a harvest of these many seeds from each vine.
+pub fn end_season(edit garden: Garden, counts: [Int]) {
+  ripen(edit garden, counts)
   garden.grow()
+}
+
+pub fn at_harvest(counts: [Int]) -> Garden {
+  var garden = Garden(1)
+  end_season(edit garden, counts)
   garden
 }
 

@@ -6,6 +6,16 @@ import ./genes { Genes }
 import ./vine { Vine }
 import ./wall { Pot, pot_count }
 
+// A seed that won no pot. Its harvest's year and its parent's pot tell it from every other.
+pub data Spare { year: Int, parent: Pot, genes: Genes }
+
+// The last year in which it can be sown.
+pub fn Spare.good_until(self) -> Int { @year + 3 }
+
+pub fn Spare.is_same_seed(self, other: Spare) -> Bool {
+  @year == other.year and @parent == other.parent
+}
+
 // How many pots each vine gets. Each pot in turn goes to the vine with the best bid, and a tie goes
 // to the one with fewer pots.
 pub fn share_pots(seed_counts: [Size]) -> List<Int> {
@@ -75,6 +85,18 @@ pub fn next_seeds(vines: [Vine], edit rng: Rng) -> List<Seed> {
   proof sum_same(shares, share => min(share, pot_count), share => share)
   prove seeds.size == shares.sum()
   seeds.sorted_by(seed => seed.pot)
+}
+
+// A vine that set more seeds than it won pots has one to spare.
+pub fn spares(vines: [Vine], year: Int, edit rng: Rng) -> List<Spare> {
+  won = pots_won(vines)
+  var found = List<Spare>()
+  for i, parent in vines {
+    if parent.seed_count() <= won[i] { continue }
+    found.push(Spare { year, parent: parent.pot, genes: parent.genes.offspring(edit rng) })
+  }
+
+  found
 }
 
 // Each round sows one seed for every parent that has pots left.

@@ -1,6 +1,6 @@
 import json
 import ../helpers { played_for }
-import ./garden { Garden, at_harvest }
+import ./garden { Garden, at_harvest, end_season }
 import ./genes { Genes }
 import ./point { Point }
 import ./support { Material }
@@ -48,7 +48,7 @@ test "the marks follow swaps and cuts, and the swapped seeds come up" {
   shown = planned(garden)
   expect (shown[1], shown[4]) == ("2 passionflower 32/3", "5 morning_glory 34/4")
   garden.replant()
-  expect growing(garden) == shown and garden.plan == Plan()
+  expect growing(garden) == shown and garden.plan == Plan([])
 }
 
 test "an empty pot can be swapped, and starting again undoes every swap" {
@@ -86,4 +86,76 @@ test "a saved plan is refused if it would sow a seed twice" {
   saved = json.encode(at_harvest([1]))
   expect json.try_decode<Garden>(saved.replace("[0,1,2,3,4,5]", "[1,0,2,3,4,5]")) is not none
   expect json.try_decode<Garden>(saved.replace("[0,1,2,3,4,5]", "[0,0,2,3,4,5]")) is none
+}
+
+fn spare_of(garden: Garden, parent: Pot) -> Spare {
+  garden.spares().first_where(spare => spare.parent == parent) else panic("it offers none")
+}
+
+pub fn keep_spares(edit garden: Garden, parents: [Pot]) -> ignorable List<Spare> {
+  kept = parents.map(parent => spare_of(garden, parent))
+  for spare in kept { garden.revise(:keep(spare)) }
+
+  kept
+}
+
+fn offering(counts: [Int]) -> List<Int> {
+  at_harvest(counts).spares().map(spare => spare.parent + 1)
+}
+
+test "just the vines with more seeds than pots offer a spare" {
+  expect offering([5, 0, 9, 0, 7, 1]) == [1, 3, 5, 6]
+  expect offering([2, 0, 1, 0, 0, 0]) == [] and offering([]) == []
+  expect offering([0, 6]) == [] and offering([0, 7]) == [2]
+}
+
+test "the tin holds four, and a spare that's thrown out can be kept again" {
+  var garden = played_for(10)
+  offered = garden.spares()
+  [glory, pea, honeysuckle, passionflower, bean, _] = offered else panic("all six offer one")
+  expect pea.genes.family == :sweet_pea and 32 <= pea.genes.reach <= 40 and 3 <= pea.genes.grip <= 5
+  keep_spares(edit garden, [0, 1, 2, 4])
+  expect garden.revise(:keep(passionflower)) fails Objection.tin_full
+  garden.revise(:throw_out(honeysuckle))
+  expect garden.revise(:throw_out(honeysuckle)) fails Objection.not_in_tin
+  expect garden.revise(:keep(pea)) fails Objection.not_on_offer
+  garden.revise(:keep(honeysuckle))
+  garden.revise(:throw_out(honeysuckle))
+  garden.revise(:keep(passionflower))
+  expect garden.plan.tin == [glory, pea, bean, passionflower]
+
+  // Nothing that can be done at a harvest changes the spares.
+  garden.revise(:swap(0, 1))
+  garden.remove(3)
+  garden.pour(1)
+  for _ in 0..100 { garden.sway() }
+  expect garden.spares() == offered
+}
+
+test "an older seed that's thrown out isn't offered, but starting again brings it back" {
+  var garden = at_harvest([9, 9, 9, 9, 9, 9])
+  older = keep_spares(edit garden, [3, 1])
+  garden.replant()
+  expect garden.revise(:throw_out(older[0])) fails Objection.season_not_over
+  end_season(edit garden, [9, 9, 9, 9, 9, 9])
+  before = garden
+  garden.revise(:throw_out(older[0]))
+  expect garden.revise(:keep(older[0])) fails Objection.not_on_offer
+  newer = keep_spares(edit garden, [1])
+  expect garden.plan.tin == [older[1], newer[0]]
+  garden.revise(:start_again)
+  expect garden == before and garden.plan.tin == older
+}
+
+test "a seed is gone once its third year is sown, however often a year is tried again" {
+  var garden = at_harvest([9, 9, 9, 9, 9, 9])
+  kept = keep_spares(edit garden, [0])
+  expect kept[0].good_until() == 4
+  for year in 2..=4 {
+    for counts in [[0], [9]] {
+      garden.replant()
+      expect garden.year() == year and garden.plan.tin.size == (if year < 4 { 1 } else { 0 })
+      end_season(edit garden, counts)
+    }
+  }
 }
