@@ -23,6 +23,9 @@ pub table objection(reason: Objection) -> Str {
   :not_on_offer => "That seed is no longer on offer."
   :tin_full => "The tin is full. Throw a seed out to make room."
   :not_in_tin => "That seed is no longer in the tin."
+  :planned => "That seed is planned for a pot. Take it out of the pot first."
+  :not_planned => "That seed is no longer planned for a pot."
+  :third_pot => "Only two pots can come from the tin. Take one out, or put this in its place."
 }
 
 pub table habit(habit: Habit) -> Str {

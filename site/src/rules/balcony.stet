@@ -8,7 +8,7 @@ import ./support { Support }
 import ./vine { Hold, Joint, Vine }
 import ./wall { Pot }
 
-pub data Seed { pot: Pot, genes: Genes }
+pub data Seed { pot: Pot, genes: Genes, is_from_tin: Bool = false }
 
 pub type Balcony {
   pub readonly supports: Map<Int, Support> = Map(),
@@ -103,6 +103,13 @@ pub spec fn Balcony.is_seedless(self) -> Bool {
   }
 }
 
+// Each of these seeds has come up in its pot, and nothing else has.
+pub spec fn Balcony.came_from(self, seeds: [Seed]) -> Bool {
+  @vines.size == seeds.size and every v, vine in @vines {
+    vine.pot == seeds[v].pot and vine.genes == seeds[v].genes and vine.is_from_tin == seeds[v].is_from_tin
+  }
+}
+
 spec fn Balcony.has_seed_at(self, v: Int, j: Int) -> Bool {
   0 <= v < @vines.size and 0 <= j < @vines[v].joints.size and @vines[v].joints[j].has_seed()
 }
@@ -112,12 +119,10 @@ pub fn Balcony.new() -> Balcony { Balcony {} }
 // Clears away last year's vines. The trellis stays.
 pub fn Balcony.sow(edit self, seeds: [Seed]) {
   claim @is_seedless()
-  claim @vines.size == seeds.size
-    and every v, seed in seeds { @vines[v].pot == seed.pot and @vines[v].genes == seed.genes }
-
+  claim @came_from(seeds)
   claim identical(@supports, old @supports)
 
-  @vines = seeds.map(seed => Vine(seed.pot, seed.genes))
+  @vines = seeds.map(seed => Vine { ..Vine(seed.pot, seed.genes), is_from_tin: seed.is_from_tin })
 }
 
 pub fn Balcony.add(edit self, support: Support) {

@@ -27,7 +27,7 @@ pub type Water = Int where 0 <= it <= full_pot
 
 pub type Refusal = season_over | none_left_today | wall_full | too_short
 
-pub data PastVine { genes: Genes, seeds: Size }
+pub data PastVine { genes: Genes, seeds: Size, is_from_tin: Bool = false }
 pub data PastYear { vines: List<PastVine> }
 
 pub type Garden {
@@ -291,14 +291,25 @@ pub fn Garden.has_harvest(self) -> Bool { @is_over() and @seed_count() > 0 }
 // The almanac's pages. A harvest has one as soon as its season ends.
 pub fn Garden.harvests(self) -> List<PastYear> {
   if not @has_harvest() { return @past_years }
-  vines = @balcony.vines.map(vine => PastVine { genes: vine.genes, seeds: vine.seed_count() })
+  vines = @balcony.vines.map(vine => PastVine {
+    genes: vine.genes,
+    seeds: vine.seed_count(),
+    is_from_tin: vine.is_from_tin,
+  })
+
   @past_years + [PastYear { vines }]
 }
 
 // The sowing that the plan starts as, and the shadow that it will grow under.
 fn Garden.unplanned_spring(self) -> (List<Seed>, Shadow) {
   if @seed_count() == 0 {
-    return (@balcony.vines.map(vine => Seed { pot: vine.pot, genes: vine.genes }), @shadow)
+    again = @balcony.vines.map(vine => Seed {
+      pot: vine.pot,
+      genes: vine.genes,
+      is_from_tin: vine.is_from_tin,
+    })
+
+    return (again, @shadow)
   }
 
   var rng = random.stream(@luck, @year())
@@ -333,27 +344,36 @@ pub fn Garden.replant(edit self) {
   claim if old @is_over() { @balcony.is_seedless() } else { identical(self, old self) }
 
   // Each pot comes up with just what the plan showed.
-  claim if old @is_over() {
-    planned = old @planned_seeds()
-    @balcony.vines.size == planned.size and every v, vine in @balcony.vines {
-      vine.pot == planned[v].pot and vine.genes == planned[v].genes
-    }
-  }
+  claim if old @is_over() { @balcony.came_from(old @planned_seeds()) }
 
-  claim if @year() == old @year() {
-    every again in @balcony.vines {
-      any was in old @balcony.vines { again.genes == was.genes }
-    }
-  } else {
+  // No seed comes from nowhere.
+  spec has_harvest = old @is_over() and old @seed_count() > 0
+  claim if old @is_over() {
     every child in @balcony.vines {
-      any parent in old @balcony.vines { harvest.is_child_of(child.genes, parent) }
+      if (old @plan).from_tin[child.pot] is some(spare) {
+        child.is_from_tin and child.genes == spare.genes
+      } else if has_harvest {
+        not child.is_from_tin
+          and any parent in old @balcony.vines { harvest.is_child_of(child.genes, parent) }
+      } else {
+        any was in old @balcony.vines {
+          child.genes == was.genes and child.is_from_tin == was.is_from_tin
+        }
+      }
     }
   }
 
   // A harvest begins a new year, with a vine for each seed until the pots are full.
-  spec has_harvest = old @is_over() and old @seed_count() > 0
   claim @past_years.size == (old @past_years).size + (if has_harvest { 1 } else { 0 })
-  claim if has_harvest { @balcony.vines.size == min(6, old @seed_count()) }
+  claim if has_harvest {
+    @balcony.vines.size >= min(6, old @seed_count())
+      and @balcony.vines.count(vine => not vine.is_from_tin) <= old @seed_count()
+  }
+
+  claim if has_harvest and (old @plan).from_tin.all(laid => laid is none) {
+    @balcony.vines.size == min(6, old @seed_count())
+  }
+
   claim if not has_harvest and (old @plan).is_unchanged() {
     @balcony.vines.size == (old @balcony.vines).size and every was in old @balcony.vines {
       any again in @balcony.vines { again.pot == was.pot and again.genes == was.genes }
@@ -368,7 +388,9 @@ pub fn Garden.replant(edit self) {
   claim if has_harvest {
     recorded = @past_years[@past_years.size - 1].vines
     recorded.size == (old @balcony.vines).size and every v, vine in old @balcony.vines {
-      recorded[v].genes == vine.genes and recorded[v].seeds == vine.seed_count()
+      recorded[v].genes == vine.genes
+        and recorded[v].seeds == vine.seed_count()
+        and recorded[v].is_from_tin == vine.is_from_tin
     }
   }
 

@@ -159,3 +159,72 @@ test "a seed is gone once its third year is sown, however often a year is tried 
     }
   }
 }
+
+fn from_tin(garden: Garden) -> List<Int> {
+  garden.balcony.vines.filter(vine => vine.is_from_tin).map(vine => vine.pot + 1)
+}
+
+test "a third pot from the tin is refused, but a planned seed can move, or take another's place" {
+  var garden = played_for(10)
+  [pea, honeysuckle, bean] = keep_spares(edit garden, [1, 2, 4]) else panic("three were kept")
+  garden.revise(:put(pea, 1))
+  garden.revise(:put(honeysuckle, 4))
+  before = garden
+  expect garden.revise(:put(bean, 0)) fails Objection.third_pot
+  expect garden.revise(:throw_out(pea)) fails Objection.planned
+  expect garden.revise(:take_out(bean)) fails Objection.not_planned
+  expect garden.revise(:put(spare_of(garden, 0), 1)) fails Objection.not_in_tin
+  garden.revise(:put(pea, 1))
+  expect garden == before
+
+  garden.revise(:put(pea, 0))
+  expect planned(garden)[..2] == [line(0, pea.genes), first_plan[1]]
+  garden.revise(:put(bean, 4))
+  garden.revise(:put(pea, 4))
+  garden.revise(:take_out(pea))
+  expect planned(garden) == first_plan and garden.plan.tin == [pea, honeysuckle, bean]
+}
+
+test "the tin's seeds can fill empty pots" {
+  var garden = at_harvest([9, 9, 9, 9, 9, 9])
+  kept = keep_spares(edit garden, [0, 1])
+  garden.replant()
+  end_season(edit garden, [2, 0, 1, 0, 0, 0])
+  expect garden.planned_seeds().map(seed => seed.pot + 1) == [1, 2, 3] and garden.spares() == []
+  for move in [Move.swap(0, 3), :put(kept[0], 4), :put(kept[1], 5)] { garden.revise(move) }
+  garden.replant()
+  expect garden.balcony.vines.map(vine => vine.pot + 1) == [2, 3, 4, 5, 6]
+  expect from_tin(garden) == [5, 6] and garden.plan.tin == []
+}
+
+test "a seed of year 1 can still be sown in year 4, and one that isn't is gone" {
+  var garden = played_for(10)
+  kept = keep_spares(edit garden, [1, 4])
+  for _ in 2..=3 {
+    garden.replant()
+    end_season(edit garden, [9, 9, 9, 9, 9, 9])
+  }
+
+  expect garden.year() == 3 and garden.plan.tin == kept
+  garden.revise(:put(kept[1], 2))
+  garden.replant()
+  expect garden.year() == 4 and growing(garden)[2] == line(2, kept[1].genes)
+  expect from_tin(garden) == [3] and garden.plan.tin == []
+
+  // Its own children aren't from the tin.
+  end_season(edit garden, [0, 0, 9])
+  garden.replant()
+  expect from_tin(garden) == [] and garden.past_years[3].vines[2].is_from_tin
+}
+
+test "a year that's tried again may take two more from the tin" {
+  var garden = at_harvest([9, 9, 9, 9, 9, 9])
+  kept = keep_spares(edit garden, [0, 1, 2, 3])
+  for first in [0, 2] {
+    for i in first..first + 2 { garden.revise(:put(kept[i], i)) }
+    garden.replant()
+    end_season(edit garden, [])
+  }
+
+  expect garden.year() == 2 and from_tin(garden) == [1, 2, 3, 4]
+}
