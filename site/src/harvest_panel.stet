@@ -9,6 +9,7 @@ import ./rules/genes { Family }
 import ./rules/harvest
 import ./rules/vine { Vine }
 import ./rules/wall
+import ./tin { Spares, Tin }
 import ./wording
 
 pub data Yield { pot: Int, family: Family, seeds: Int, pots_won: Int }
@@ -56,9 +57,10 @@ pub view HarvestPanel() {
     } else {
       <h2>"A harvest of {@seeds.with_noun("seed", "seeds")}"</h2>
       <Yields rows={yields(play.garden.balcony.vines)}/>
+      <div class="part"><h3>"Spare seeds"</h3><Spares/></div>
     }
-    <h3>"The plan"</h3>
-    <PlannedPots seeds={@planned}/>
+    <div class="part"><h3>"The tin"</h3><Tin planned={@planned}/></div>
+    <div class="part"><h3>"The plan"</h3><PlannedPots seeds={@planned}/></div>
     if @seeds > 0 {
       <p class="verdict" aria-live="polite">
         {verdict(@grown, @planned.map(seed => seed.genes.family))}

@@ -46,3 +46,12 @@ fn verdict_for(peas: Int, beans: Int) -> Text {
 expect verdict_for(0, 6) == "The whole balcony belongs to the runner bean."
 expect verdict_for(3, 3) == "Next year, the families have equal shares."
 expect verdict_for(1, 0) == "Next year, the most pots go to the sweet pea."
+
+// A family from the tin counts, whether or not it grew this year.
+expect verdict([:sweet_pea], [:sweet_pea, :honeysuckle])
+  == "Next year, the families have equal shares."
+
+expect verdict(
+  [:sweet_pea, :runner_bean],
+  [:sweet_pea, :sweet_pea, :runner_bean, :runner_bean, :honeysuckle],
+) == "Next year, the most pots go to the sweet pea and the runner bean."

@@ -34,6 +34,10 @@ pub fn choose_pot(tab: BrowserTab, menu: Str, pot: Int) {
 
 pub fn swap(tab: BrowserTab, a: Int, b: Int) { choose_pot(tab, "Swap pot {a} with", b) }
 
+pub fn keep(tab: BrowserTab, parents: [Int]) {
+  for pot in parents { tab.click("Keep the spare of pot {pot}") }
+}
+
 // The rows of "plan", "spares" or "tin", each as its title and its genes.
 pub fn seed_rows(tab: BrowserTab, list: Str) -> List<Text> {
   titles = tab.texts(css("#{list} h4"))

@@ -29,6 +29,16 @@ view PlannedPot(pot: Pot, seeds: List<Seed>) {
       />
     }
     if @is_marked { <span class="badge warning">"Nothing to grip"</span> }
+    if @seed?.is_from_tin == true { <span class="badge primary">{wording.from_tin}</span> }
+    if play.garden.plan.from_tin[pot] is some(spare) {
+      <button
+        class="small"
+        aria-label="Take out of pot {pot + 1}"
+        on.click={play.revise(:take_out(spare))}
+      >
+        "Take out"
+      </button>
+    }
   </SeedRow>
 }
 

@@ -17,3 +17,4 @@ h4 { margin: 0; font: 600 1.05rem/1.3 var(--font-heading); }
 .top { justify-content: space-between; min-height: 1.7rem; }
 .notes { flex-wrap: wrap; }
 .notes:has(*) { margin-top: 0.25rem; }
+.notes > :global(button) { margin-inline-start: auto; }

@@ -11,6 +11,8 @@ import ./rules/wall { Pot }
 pub const unreadable_garden =
   "Your saved balcony couldn't be read. If you play on, this one will take its place."
 
+pub const from_tin = "From the tin"
+
 pub table refusal(reason: Refusal) -> Str {
   :season_over     => "The season is over. Sow again, and then you can build."
   :none_left_today => "That's all of today's supports. Each morning brings three more."

@@ -1,0 +1,75 @@
+// The spares that a harvest offers, and the tin that keeps them.
+import ./planned_pots { PotMenu }
+import ./play
+import ./rules/balcony { Seed }
+import ./rules/harvest { Spare }
+import ./rules/plan { tin_size }
+import ./seed_list { SeedList, SeedRow }
+
+// A spare keeps its row once it's in the tin, so that the others stay where they are.
+pub view Spares() {
+  live spares = play.garden.spares()
+
+  if @spares.is_empty() {
+    <p class="hint">"No vine has a seed to spare."</p>
+  } else {
+    <p class="hint">"Any that you don't keep are lost at sowing."</p>
+    <SeedList id="spares" aria-label="Spare seeds">
+      for spare in @spares key spare.parent {
+        <SeedRow title="{spare.parent + 1} {spare.genes.family.label}" genes={spare.genes}>
+          view control() {
+            if play.garden.plan.has_kept(spare) {
+              <span class="badge success">"In the tin"</span>
+            } else {
+              <button
+                class="small"
+                aria-label="Keep the spare of pot {spare.parent + 1}"
+                on.click={play.revise(:keep(spare))}
+              >
+                "Keep"
+              </button>
+            }
+          }
+        </SeedRow>
+      }
+    </SeedList>
+  }
+}
+
+pub view Tin(planned: List<Seed>) {
+  live tin = play.garden.plan.tin
+
+  <p class="hint" id="tin-count" aria-live="polite">
+    if @tin.is_empty() {
+      "The tin is empty. It has room for {tin_size} seeds."
+    } else {
+      "{@tin.size} of {tin_size} seeds"
+    }
+  </p>
+  <SeedList id="tin" aria-label="Seeds in the tin">
+    for i, spare in @tin key (spare.year, spare.parent) {
+      <TinSeed spare={spare} name="seed {i + 1}, {spare.genes.family.label}" planned={planned}/>
+    }
+  </SeedList>
+}
+
+view TinSeed(spare: Spare, name: Str, planned: List<Seed>) {
+  live pot = play.garden.plan.pot_of(spare)
+
+  <SeedRow title={spare.genes.family.label} genes={spare.genes}>
+    view control() {
+      <PotMenu
+        text="Put in a pot"
+        name="Put in a pot: {name}"
+        seeds={planned}
+        except={@pot}
+        on.choose={play.revise(:put(spare, value))}
+      />
+    }
+    <span class="good-until">"Good until year {spare.good_until()}"</span>
+    if @pot is some(pot) { <span class="badge primary">"Pot {pot + 1}"</span> }
+    <button class="small" aria-label="Throw out {name}" on.click={play.revise(:throw_out(spare))}>
+      "Throw out"
+    </button>
+  </SeedRow>
+}

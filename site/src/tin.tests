@@ -1,0 +1,114 @@
+import test_tabs { BrowserTab, css, open_tab, wait }
+import ./helpers {
+  card_rows, choose_pot, first_plan, keep, marked_pots, open_game, played_for, pots_saying,
+  saved_garden, seed_rows, swap,
+}
+import ./rules/garden { at_harvest }
+
+with test_tabs
+
+fn tin(tab: BrowserTab) -> List<Text> { tab.texts(css("#tin h4")) }
+
+fn on_offer(tab: BrowserTab) -> List<Int> { pots_saying(tab, "Keep", list: "#spares") }
+
+// Makes a move that has to be refused with these words.
+fn expect_refused(tab: BrowserTab, why: Str, move: fn()) {
+  (saved, shown) = (saved_garden(tab), tab.texts(css(".seed-list li")))
+  expect not tab.is_visible(why)
+  move()
+  expect tab.is_visible(why)
+  expect saved_garden(tab) == saved and tab.texts(css(".seed-list li")) == shown
+}
+
+test "all six offer a spare, and those that aren't kept are lost" {
+  tab = open_game(garden: played_for(10))
+  expect on_offer(tab) == [1, 2, 3, 4, 5, 6]
+  expect tab.is_visible("The tin is empty. It has room for 4 seeds.")
+  tab.click("Sow year 2")
+  expect saved_garden(tab).plan.tin == []
+}
+
+test "a harvest says so if no seed is left over" {
+  tab = open_game(garden: at_harvest([2, 0, 1, 0, 0, 0]))
+  expect tab.is_visible("No vine has a seed to spare.") and on_offer(tab) == []
+}
+
+test "a fifth seed is refused, and one that's thrown out is on offer again, with the same genes" {
+  tab = open_game(garden: played_for(10))
+  spares = seed_rows(tab, "spares")
+  keep(tab, [1, 2, 3, 5])
+  expect seed_rows(tab, "tin") == [0, 1, 2, 4].map(i => Text(spares[i][2..]))
+  expect tab.is_visible("4 of 4 seeds") and on_offer(tab) == [4, 6]
+  expect_refused(tab, "The tin is full. Throw a seed out to make room.", () => keep(tab, [4]))
+
+  // The next row moves up under the pointer, and has to stay.
+  tab.double_click("Throw out seed 3, Honeysuckle")
+  for _ in 0..2 {
+    expect on_offer(tab) == [3, 4, 6] and seed_rows(tab, "spares") == spares
+    tab.reload()
+  }
+
+  keep(tab, [4])
+  expect tin(tab) == ["Morning glory", "Sweet pea", "Runner bean", "Passionflower"]
+}
+
+test "two pots may come from the tin, and the marks and the line on shares follow them" {
+  tab = open_game(garden: played_for(10))
+  keep(tab, [2, 3, 5])
+  expect tab.is_visible("Next year, the most pots go to the morning glory and the passionflower.")
+  choose_pot(tab, "Put in a pot: seed 1, Sweet pea", 2)
+  expect tab.is_visible("Next year, the most pots go to the passionflower.")
+  choose_pot(tab, "Put in a pot: seed 2, Honeysuckle", 5)
+  bean = "Put in a pot: seed 3, Runner bean"
+  why = "Only two pots can come from the tin. Take one out, or put this in its place."
+  expect_refused(tab, why, () => choose_pot(tab, bean, 1))
+  choose_pot(tab, bean, 5)
+  expect tin(tab) == ["Sweet pea", "Honeysuckle", "Runner bean"]
+  expect tab.texts(css("#tin .badge")) == ["Pot 2", "Pot 5"]
+  expect marked_pots(tab) == [] and pots_saying(tab, "From the tin") == [2, 5]
+  expect tab.is_visible("Next year, the families have equal shares.")
+  shown = seed_rows(tab, "plan")
+  wait(6s)
+  tab.click("Sow year 2")
+  expect card_rows(tab) == shown
+  expect tab.texts(css(".vines h2")) == [
+    "1 Morning glory", "2 Sweet pea", "3 Honeysuckle", "4 Passionflower", "5 Runner bean",
+    "6 Snake gourd",
+  ]
+}
+
+test "a displaced seed gets the pot that the tin's seed leaves, and the plan can start again" {
+  tab = open_game(garden: played_for(10))
+  keep(tab, [2])
+  choose_pot(tab, "Put in a pot: seed 1, Sweet pea", 2)
+  why = "That seed is planned for a pot. Take it out of the pot first."
+  expect_refused(tab, why, () => tab.click("Throw out seed 1, Sweet pea"))
+  wait(6s)
+  swap(tab, 2, 6)
+  tab.click("Take out of pot 6")
+  shown = seed_rows(tab, "plan")
+  expect shown[1] == "Pot 2: Snake gourd · Tendrils · reach 38 cm · grip 7"
+  expect shown[5] == "Pot 6: Morning glory · Right-handed twiner · reach 34 cm · grip 4"
+  expect marked_pots(tab) == [5, 6] and tin(tab) == ["Sweet pea"]
+  tab.click("Start the plan again")
+  expect seed_rows(tab, "plan") == first_plan and marked_pots(tab) == [2, 5]
+  expect tin(tab) == [] and on_offer(tab) == [1, 2, 3, 4, 5, 6]
+}
+
+test "two tabs share one tin, and a menu that's left open in one stays with its seed" {
+  tab = open_game(garden: played_for(10))
+  other = open_tab("/")
+  other.set_frame_rate(4)
+  keep(tab, [1, 2])
+  keep(other, [3])
+  tab.click("Put in a pot: seed 2, Sweet pea")
+  other.click("Throw out seed 1, Morning glory")
+  tab.click(css("[role=menuitem]", text: "Pot 4: Passionflower"))
+  for either in [tab, other] {
+    expect tin(either) == ["Sweet pea", "Honeysuckle"]
+    expect either.texts(css("#plan h4"))[3] == "Pot 4: Sweet pea"
+  }
+
+  other.click("Sow year 2")
+  expect tab.texts(css(".vines h2"))[3] == "4 Sweet pea"
+}
