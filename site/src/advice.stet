@@ -23,7 +23,10 @@ pub fn for_draft(draft: Support, vines: [Vine]) -> Text {
 }
 
 pub fn for_garden(garden: Garden) -> Text {
-  if garden.is_over() { return "The season is over. See the harvest, plan the pots, and sow again." }
+  if garden.is_over() {
+    return "The season is over. See the harvest, plan the pots, and sow again."
+  }
+
   dry = garden.balcony.vines.filter(vine => garden.is_dry(vine.pot))
   if not dry.is_empty() {
     return "Nothing will grow in {wording.pots(dry)} without water."

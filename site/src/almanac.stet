@@ -2,7 +2,8 @@
 import fields
 import extra/data_table { column }
 import ./flower_icon { FlowerIcon }
-import ./rules/garden { PastYear }
+import ./rules/garden { PastVine, PastYear }
+import ./wording
 
 pub data Entry { year: Int, reach: F64, grip: F64, seeds: Int }
 pub Entry is fields.Fields
@@ -36,11 +37,7 @@ pub view Almanac(years: List<PastYear>) {
     view cell(row, field) {
       match field {
         "year" => "Year {row.year}"
-        "vines" => <span class="bouquet">
-          for i, vine in years[row.year - 1].vines key i {
-            <FlowerIcon family={vine.genes.family}/>
-          }
-        </span>
+        "vines" => <Bouquet vines={years[row.year - 1].vines}/>
         "reach" => "{row.reach.to_fixed(0)} cm"
         "grip" => "{row.grip.to_fixed(1)}"
         else => "{@table.cell_text(row, field)}"
@@ -48,4 +45,21 @@ pub view Almanac(years: List<PastYear>) {
     }
   </data_table.Table>
   if @table.page_count > 1 { <data_table.Footer table={@table}/> }
+}
+
+// A vine from the tin is ringed, and named below.
+view Bouquet(vines: List<PastVine>) {
+  live from_tin =
+    vines.filter(vine => vine.is_from_tin).map(vine => vine.genes.family.label.lower_ascii())
+
+  <div>
+    <span class="bouquet">
+      for i, vine in vines key i {
+        <span class.ringed={vine.is_from_tin}><FlowerIcon family={vine.genes.family}/></span>
+      }
+    </span>
+    if not @from_tin.is_empty() {
+      <small>"{wording.from_tin}: {wording.listed(@from_tin)}"</small>
+    }
+  </div>
 }

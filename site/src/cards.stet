@@ -13,6 +13,7 @@ pub view VineCards() {
       <VineCard
         pot={vine.pot}
         genes={vine.genes}
+        is_from_tin={vine.is_from_tin}
         seeds={vine.seed_count()}
         activity={growth.activity(vine, play.garden.balcony.supports)}
       />
@@ -20,7 +21,7 @@ pub view VineCards() {
   </ul>
 }
 
-view VineCard(pot: Pot, genes: Genes, seeds: Int, activity: Activity) {
+view VineCard(pot: Pot, genes: Genes, is_from_tin: Bool, seeds: Int, activity: Activity) {
   live is_dry = play.garden.is_dry(pot)
 
   <li>
@@ -28,6 +29,7 @@ view VineCard(pot: Pot, genes: Genes, seeds: Int, activity: Activity) {
     <h2><small>"{pot + 1} "</small>{genes.family.label}</h2>
     <span class="seeds" class.ripe={seeds > 0}>{seeds.with_noun("seed", "seeds")}</span>
     <div class="facts">
+      if is_from_tin { <span class="badge primary">{wording.from_tin}</span> }
       <p class="traits">"{wording.habit(genes.family.habit)} · reach {genes.reach} cm"</p>
       <p class="grip">"Grip {genes.grip}: {wording.gripped(genes)}"</p>
       <p

@@ -10,9 +10,10 @@ import ./effects
 import ./help { Help }
 import ./picture/scene
 import ./play
+import ./tin { TinContents }
 import ./tools
 
-type Reading = almanac | help
+type Reading = almanac | tin | help
 
 pub view Extras() {
   var reading: Reading? = none
@@ -35,6 +36,9 @@ pub view Extras() {
     <button class="icon ghost" aria-label="Almanac" data-tip="Almanac" on.click={open(:almanac)}>
       <Icon name={icons.book_open}/>
     </button>
+    <button class="icon ghost" aria-label="Seed tin" data-tip="Seed tin" on.click={open(:tin)}>
+      <Icon name={icons.archive}/>
+    </button>
     <menus.Menu class="icon ghost" aria-label="More">
       view label() { <Icon name={icons.ellipsis}/> }
       <menus.MenuItem on.click={effects.toggle_sound()}>
@@ -46,6 +50,8 @@ pub view Extras() {
   </div>
   if @reading == :almanac {
     <Leaflet title="Almanac" on.close={@reading = none}><Almanac years={@harvests}/></Leaflet>
+  } else if @reading == :tin {
+    <Leaflet title="Seed tin" on.close={@reading = none}><TinContents/></Leaflet>
   } else if @reading == :help {
     <Leaflet title="How to play" on.close={@reading = none}>
       <Help/>
@@ -82,7 +88,7 @@ action ask_to_start_over() {
   skip if running
 
   play.pause()
-  detail = "Your vines, your trellis and your almanac will all be cleared."
+  detail = "Your vines, your trellis, your tin and your almanac will all be cleared."
   if await dialog.confirm(
     "Start a new balcony?",
     detail: detail,

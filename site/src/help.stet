@@ -22,5 +22,13 @@ pub view Help() {
     <dd>
       "The vines with the most seeds fill next year's pots, and pass on their reach and grip with small changes. A long reach crosses gaps but flowers less often. A strong grip holds more, but climbs more slowly."
     </dd>
+    <dt>"Plan the sowing"</dt>
+    <dd>
+      "The harvest shows what each pot will get, and you can swap any two. “Nothing to grip” marks a seed that has no support it can use within reach of its pot. You may still sow it, and build for it next year. Nothing is final until you sow, and “Start the plan again” puts back the pots and the tin."
+    </dd>
+    <dt>"Keep seed in the tin"</dt>
+    <dd>
+      "A vine that set more seeds than it won pots offers one spare, which is lost unless you keep it. The tin holds four, and each is good for the three years after its harvest. Up to two pots of a sowing can come from the tin, and the seeds that they displace are lost when you sow. During a season you can look in the tin, but not change it."
+    </dd>
   </dl>
 }

@@ -4,9 +4,7 @@ import ./rules/genes { Genes }
 import ./wording
 
 // If a move takes away the button that made it, the list gets the focus.
-pub view SeedList(children: view(), ...ul) {
-  <ul class="seed-list" tabindex="-1" ...>children()</ul>
-}
+pub view SeedList(children: view(), ...ul) {<ul class="seed-list" tabindex="-1" ...>children()</ul>}
 
 // With no genes, it's an empty pot. `control` goes beside the title, and the children below.
 pub view SeedRow(title: Str, genes: Genes?, control: view(), children: view()) {

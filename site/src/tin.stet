@@ -36,18 +36,41 @@ pub view Spares() {
   }
 }
 
-pub view Tin(planned: List<Seed>) {
-  live tin = play.garden.plan.tin
+// The tin as it's seen during a season, with nothing to change it by.
+pub view TinContents() {
+  <div class="stack">
+    <Fullness/>
+    <SeedList id="tin-contents" aria-label="Seeds in the tin">
+      for spare in play.garden.plan.tin key (spare.year, spare.parent) {
+        <SeedRow title={spare.genes.family.label} genes={spare.genes}>
+          view control() { <GoodUntil spare={spare}/> }
+        </SeedRow>
+      }
+    </SeedList>
+    <p class="hint">"You can keep, sow or throw out seeds at the harvest, when a season ends."</p>
+  </div>
+}
 
-  <p class="hint" id="tin-count" aria-live="polite">
-    if @tin.is_empty() {
+view Fullness() {
+  live count = play.garden.plan.tin.size
+
+  <p class="hint" aria-live="polite">
+    if @count == 0 {
       "The tin is empty. It has room for {tin_size} seeds."
     } else {
-      "{@tin.size} of {tin_size} seeds"
+      "{@count} of {tin_size} seeds"
     }
   </p>
+}
+
+view GoodUntil(spare: Spare) {
+  <span class="good-until">"Good until year {spare.good_until()}"</span>
+}
+
+pub view Tin(planned: List<Seed>) {
+  <Fullness/>
   <SeedList id="tin" aria-label="Seeds in the tin">
-    for i, spare in @tin key (spare.year, spare.parent) {
+    for i, spare in play.garden.plan.tin key (spare.year, spare.parent) {
       <TinSeed spare={spare} name="seed {i + 1}, {spare.genes.family.label}" planned={planned}/>
     }
   </SeedList>
@@ -66,7 +89,7 @@ view TinSeed(spare: Spare, name: Str, planned: List<Seed>) {
         on.choose={play.revise(:put(spare, value))}
       />
     }
-    <span class="good-until">"Good until year {spare.good_until()}"</span>
+    <GoodUntil spare={spare}/>
     if @pot is some(pot) { <span class="badge primary">"Pot {pot + 1}"</span> }
     <button class="small" aria-label="Throw out {name}" on.click={play.revise(:throw_out(spare))}>
       "Throw out"

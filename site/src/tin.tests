@@ -1,15 +1,27 @@
 import test_tabs { BrowserTab, css, open_tab, wait }
 import ./helpers {
-  card_rows, choose_pot, first_plan, keep, marked_pots, open_game, played_for, pots_saying,
+  card_rows, choose_pot, date, first_plan, keep, marked_pots, open_game, played_for, pots_saying,
   saved_garden, seed_rows, swap,
 }
-import ./rules/garden { at_harvest }
+import ./rules/garden { Garden, at_harvest, end_season, grow_days }
+import ./rules/plan { keep_spares }
 
 with test_tabs
 
 fn tin(tab: BrowserTab) -> List<Text> { tab.texts(css("#tin h4")) }
 
 fn on_offer(tab: BrowserTab) -> List<Int> { pots_saying(tab, "Keep", list: "#spares") }
+
+fn cards_from_tin(tab: BrowserTab) -> List<Int> { pots_saying(tab, "From the tin", list: ".vines") }
+
+// Each seed's family and last year. The only button there closes it.
+fn look_in_tin(tab: BrowserTab) -> List<Text> {
+  tab.click("Seed tin")
+  expect tab.count(css("dialog button")) == 1
+  seen = tab.texts(css("dialog :is(h4, .good-until)"))
+  tab.click("Close")
+  seen
+}
 
 // Makes a move that has to be refused with these words.
 fn expect_refused(tab: BrowserTab, why: Str, move: fn()) {
@@ -25,7 +37,7 @@ test "all six offer a spare, and those that aren't kept are lost" {
   expect on_offer(tab) == [1, 2, 3, 4, 5, 6]
   expect tab.is_visible("The tin is empty. It has room for 4 seeds.")
   tab.click("Sow year 2")
-  expect saved_garden(tab).plan.tin == []
+  expect look_in_tin(tab) == []
 }
 
 test "a harvest says so if no seed is left over" {
@@ -75,6 +87,58 @@ test "two pots may come from the tin, and the marks and the line on shares follo
     "1 Morning glory", "2 Sweet pea", "3 Honeysuckle", "4 Passionflower", "5 Runner bean",
     "6 Snake gourd",
   ]
+  expect cards_from_tin(tab) == [2, 5]
+  expect look_in_tin(tab) == ["Honeysuckle", "Good until year 4"]
+}
+
+// The second year of the test above, as it's sown.
+fn with_two_from_tin() -> Garden {
+  var garden = played_for(10)
+  kept = keep_spares(edit garden, [1, 2, 4])
+  garden.revise(:put(kept[0], 1))
+  garden.revise(:put(kept[2], 4))
+  garden.replant()
+  garden
+}
+
+test "a year with no seeds is planned from its own vines and the tin, and stays the same year" {
+  var garden = with_two_from_tin()
+  grown = card_rows(open_game(garden: garden))
+  for id in garden.balcony.supports.keys() { garden.remove(id) }
+
+  grow_days(edit garden, 10)
+  tab = open_game(garden: garden)
+  expect seed_rows(tab, "plan") == grown and marked_pots(tab) == [1, 2, 3, 4, 5, 6]
+  expect on_offer(tab) == []
+  honeysuckle = seed_rows(tab, "tin")[0]
+  swap(tab, 1, 2)
+  choose_pot(tab, "Put in a pot: seed 1, Honeysuckle", 6)
+  tab.click("Try year 2 again")
+  expect date(tab) == "Year 2 · Day 1 of 10" and saved_garden(tab).shadow == garden.shadow
+  expect card_rows(tab) == [
+    grown[1].replace("Pot 2", "Pot 1"), first_plan[0].replace("Pot 1", "Pot 2"), first_plan[2],
+    first_plan[3], grown[4], "Pot 6: {honeysuckle}",
+  ]
+  expect cards_from_tin(tab) == [1, 5, 6] and look_in_tin(tab) == []
+  tab.click("Almanac")
+  expect tab.texts(css("dialog td")) == ["Year 1", "", "37 cm", "4.5", "85"]
+}
+
+test "the almanac names the vines that came from the tin, before their harvest is sown and after" {
+  var garden = with_two_from_tin()
+  end_season(edit garden, [3, 3])
+  if each(false, true) { garden.replant() }
+  tab = open_game(garden: garden)
+  tab.click("Almanac")
+  expect tab.texts(css("dialog td small")) == ["From the tin: sweet pea and runner bean"]
+  expect tab.count(css("dialog tr:nth-child(2) .ringed")) == 2
+}
+
+test "a new balcony empties the tin" {
+  tab = open_game(garden: with_two_from_tin())
+  expect look_in_tin(tab).size == 2
+  for choice in ["More", "Start a new balcony", "Start over"] { tab.click(choice) }
+  expect look_in_tin(tab) == []
 }
 
 test "a displaced seed gets the pot that the tin's seed leaves, and the plan can start again" {

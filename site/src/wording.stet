@@ -22,12 +22,12 @@ pub table refusal(reason: Refusal) -> Str {
 
 pub table objection(reason: Objection) -> Str {
   :season_not_over => "The plan and the tin can't be changed until the season is over."
-  :not_on_offer => "That seed is no longer on offer."
-  :tin_full => "The tin is full. Throw a seed out to make room."
-  :not_in_tin => "That seed is no longer in the tin."
-  :planned => "That seed is planned for a pot. Take it out of the pot first."
-  :not_planned => "That seed is no longer planned for a pot."
-  :third_pot => "Only two pots can come from the tin. Take one out, or put this in its place."
+  :not_on_offer    => "That seed is no longer on offer."
+  :tin_full        => "The tin is full. Throw a seed out to make room."
+  :not_in_tin      => "That seed is no longer in the tin."
+  :planned         => "That seed is planned for a pot. Take it out of the pot first."
+  :not_planned     => "That seed is no longer planned for a pot."
+  :third_pot       => "Only two pots can come from the tin. Take one out, or put this in its place."
 }
 
 pub table habit(habit: Habit) -> Str {

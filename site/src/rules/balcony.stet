@@ -106,7 +106,9 @@ pub spec fn Balcony.is_seedless(self) -> Bool {
 // Each of these seeds has come up in its pot, and nothing else has.
 pub spec fn Balcony.came_from(self, seeds: [Seed]) -> Bool {
   @vines.size == seeds.size and every v, vine in @vines {
-    vine.pot == seeds[v].pot and vine.genes == seeds[v].genes and vine.is_from_tin == seeds[v].is_from_tin
+    vine.pot == seeds[v].pot
+      and vine.genes == seeds[v].genes
+      and vine.is_from_tin == seeds[v].is_from_tin
   }
 }
 

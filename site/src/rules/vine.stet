@@ -27,7 +27,8 @@ pub data Hold { support_id: Int, way: Way }
 // A joint that has a flower keeps count of the sunlight that it has had.
 pub data Joint { at: Point, hold: Hold? = none, flower: Sunshine? = none }
 
-pub data Vine { pot: Pot, genes: Genes, joints: List<Joint>, is_from_tin: Bool = false } where joints.size >= 1
+pub data Vine { pot: Pot, genes: Genes, joints: List<Joint>, is_from_tin: Bool = false }
+  where joints.size >= 1
 
 pub fn Joint.holds(self, support_id: Int) -> Bool { @hold?.support_id == support_id }
 
@@ -81,7 +82,10 @@ pub spec fn Vine.is_uncrushed_since(self, earlier: Vine) -> Bool {
 
 // It's the same plant, with the same genes and so the same hand, and it has lost no segment.
 pub spec fn Vine.grew_from(self, earlier: Vine) -> Bool {
-  @pot == earlier.pot and @genes == earlier.genes and @is_from_tin == earlier.is_from_tin and @joints.size >= earlier.joints.size
+  @pot == earlier.pot
+    and @genes == earlier.genes
+    and @is_from_tin == earlier.is_from_tin
+    and @joints.size >= earlier.joints.size
 }
 
 // The root and every hold are where they were, and no joint but the tip has taken a new hold.
