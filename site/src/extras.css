@@ -5,4 +5,7 @@ h2 { margin: 0; font: italic 600 1.6rem var(--font-heading); color: #24512b; }
 
 @media (max-width: 560px) {
   .extras { margin-inline: auto 0; }
+
+  /* All four fit beside the title. */
+  .extras > :global(button) { width: 2.4rem; min-width: 0; }
 }

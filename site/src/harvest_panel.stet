@@ -48,6 +48,12 @@ pub view HarvestPanel() {
   live grown = play.garden.balcony.vines.map(vine => vine.genes.family)
   live planned = play.garden.planned_seeds()
 
+  // The button is at the foot of a long page, far below the wall on a phone.
+  fn sow() {
+    play.replant()
+    Window.scroll("html", 0, 0)
+  }
+
   <section class="harvest" aria-label="Harvest">
     if @seeds == 0 {
       <h2>"No seeds this year"</h2>
@@ -72,7 +78,7 @@ pub view HarvestPanel() {
     <button on.click={play.revise(:start_again)}>
       <Icon name={icons.rotate_ccw}/>"Start the plan again"
     </button>
-    <button class="primary" on.click={play.replant()}>
+    <button class="primary" on.click={sow()}>
       if @seeds == 0 {
         "Try year {@year} again"
       } else {

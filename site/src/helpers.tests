@@ -6,9 +6,15 @@ import ./rules/support { Material, Support }
 
 pub const canvas = css("#balcony")
 
-pub fn open_game(garden: Garden = Garden(1)) -> BrowserTab {
+pub fn open_game(garden: Garden = Garden(1), on_phone: Bool = false) -> BrowserTab {
   tab = open_blank_tab()
-  tab.resize(1280, 800)
+  if on_phone {
+    tab.add_touch_screen()
+    tab.resize(360, 740)
+  } else {
+    tab.resize(1280, 800)
+  }
+
   tab.set_frame_rate(4)
   tab.store(:local, "garden", json.encode(garden))
   tab.visit("/")

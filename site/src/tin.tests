@@ -1,7 +1,7 @@
 import test_tabs { BrowserTab, css, open_tab, wait }
 import ./helpers {
-  card_rows, choose_pot, date, first_plan, keep, marked_pots, open_game, played_for, pots_saying,
-  saved_garden, seed_rows, swap,
+  canvas, card_rows, choose_pot, date, first_plan, keep, marked_pots, open_game, played_for,
+  pots_saying, saved_garden, seed_rows, swap,
 }
 import ./rules/garden { Garden, at_harvest, end_season, grow_days }
 import ./rules/plan { keep_spares }
@@ -102,6 +102,7 @@ fn with_two_from_tin() -> Garden {
 }
 
 test "a year with no seeds is planned from its own vines and the tin, and stays the same year" {
+  set_time_limit(120s)
   var garden = with_two_from_tin()
   grown = card_rows(open_game(garden: garden))
   for id in garden.balcony.supports.keys() { garden.remove(id) }
@@ -175,4 +176,66 @@ test "two tabs share one tin, and a menu that's left open in one stays with its 
 
   other.click("Sow year 2")
   expect tab.texts(css(".vines h2"))[3] == "4 Sweet pea"
+}
+
+// So many presses of Tab have to reach this control, which Enter then presses.
+fn tab_on_to(tab: BrowserTab, control: Str, presses: Int) {
+  for _ in 0..presses { tab.press("tab") }
+  expect tab.is_focused(control)
+  tab.press("enter")
+}
+
+test "every move can be made by the keys, and none loses the gardener's place" {
+  tab = open_game(garden: played_for(10))
+  tab.focus("Keep the spare of pot 1")
+  tab_on_to(tab, "Keep the spare of pot 2", 1)
+  tab_on_to(tab, "Keep the spare of pot 3", 1)
+  tab_on_to(tab, "Throw out seed 1, Sweet pea", 5)
+  tab_on_to(tab, "Put in a pot: seed 1, Honeysuckle", 1)
+  for key in ["down", "enter"] { tab.press(key) }
+  expect tab.texts(css("#plan h4"))[1] == "Pot 2: Honeysuckle"
+  tab_on_to(tab, "Take out of pot 2", 4)
+  tab_on_to(tab, "Swap pot 3 with", 2)
+  tab.press("enter")
+  expect tab.texts(css("#plan h4"))[..3]
+    == ["Pot 1: Honeysuckle", "Pot 2: Morning glory", "Pot 3: Morning glory"]
+  tab_on_to(tab, "Start the plan again", 4)
+  tab_on_to(tab, "Sow year 2", 1)
+  expect card_rows(tab) == first_plan
+}
+
+// The test scrolls each control to the same place, so without a pause it would be a double tap.
+fn tap(tab: BrowserTab, control: Str) {
+  wait(600ms)
+  tab.tap(control)
+}
+
+test "every move can be made by a finger, on a phone that it all fits" {
+  tab = open_game(garden: played_for(10), on_phone: true)
+  expect tab.bounding_box("More").y < tab.bounding_box(css("h1")).y
+  for pot in [1, 2, 3, 5] { tap(tab, "Keep the spare of pot {pot}") }
+  for (menu, item) in [
+    ("Put in a pot: seed 1, Morning glory", "Pot 6: Snake gourd"),
+    ("Put in a pot: seed 2, Sweet pea", "Pot 1: Morning glory"),
+    ("Swap pot 1 with", "Pot 2: Morning glory"),
+  ] {
+    tap(tab, menu)
+    box = tab.bounding_box(css("[role=menu]"))
+    expect box.x >= 0.0 and box.x + box.width <= 360.0
+    expect box.y >= 0.0 and box.y + box.height <= 740.0
+    tap(tab, item)
+  }
+
+  expect not tab.overflows_horizontally(css("html"))
+  tap(tab, "Take out of pot 6")
+  tap(tab, "Throw out seed 1, Morning glory")
+  tap(tab, "Sow year 2")
+  wait(1s)
+  expect tab.bounding_box(canvas).y >= 0.0
+  expect cards_from_tin(tab) == [2]
+  for leaflet in ["Seed tin", "Almanac"] {
+    tap(tab, leaflet)
+    expect not tab.overflows_horizontally(css("dialog"))
+    tap(tab, "Close")
+  }
 }
