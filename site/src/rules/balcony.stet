@@ -8,7 +8,8 @@ import ./support { Support }
 import ./vine { Hold, Joint, Vine }
 import ./wall { Pot }
 
-pub data Seed { pot: Pot, genes: Genes, is_from_tin: Bool = false }
+// A seed that has just won its pot names its parent's, so that each vine's can be counted.
+pub data Seed { pot: Pot, genes: Genes, is_from_tin: Bool = false, parent: Pot? = none }
 
 pub type Balcony {
   pub readonly supports: Map<Int, Support> = Map(),

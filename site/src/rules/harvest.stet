@@ -75,6 +75,7 @@ pub fn next_seeds(vines: [Vine], edit rng: Rng) -> List<Seed> {
       seed = Seed {
         pot: nearest_empty_pot(parent.pot, seeds),
         genes: parent.genes.offspring(edit rng),
+        parent: parent.pot,
       }
 
       seeds.push(seed)
