@@ -11,6 +11,12 @@ import ./wall { Pot }
 // A seed that has just won its pot names its parent's, so that each vine's can be counted.
 pub data Seed { pot: Pot, genes: Genes, is_from_tin: Bool = false, parent: Pot? = none }
 
+pub spec fn have_own_pots(seeds: [Seed]) -> Bool {
+  every later in 0..seeds.size {
+    every earlier in 0..later { seeds[earlier].pot != seeds[later].pot }
+  }
+}
+
 pub type Balcony {
   pub readonly supports: Map<Int, Support> = Map(),
   pub readonly next_support_id: Int = 0,

@@ -231,6 +231,7 @@ pub fn Garden.grow(edit self) {
   claim @balcony.is_a_tick_after(old @balcony)
   claim @age == min(old @age + 1, calendar.season_end)
   claim identical(@shadow, old @shadow) and identical(@past_years, old @past_years)
+  claim identical(@plan, old @plan)
 
   // A dry vine doesn't grow.
   claim every v, was in old @balcony.vines {
@@ -319,8 +320,25 @@ fn Garden.unplanned_spring(self) -> (List<Seed>, Shadow) {
 
 // What the plan shows, from left to right.
 pub fn Garden.planned_seeds(self) -> List<Seed> {
-  first = @unplanned_spring().0
-  wall.pots.filter_map(pot => @plan.seed_for(pot, first))
+  // Each seed of a harvest has a parent, and no vine gives more than it set, even with its spare.
+  claim every seed in result {
+    @seed_count() == 0 or seed.is_from_tin or any vine in @balcony.vines {
+      seed.parent == vine.pot and harvest.is_child_of(seed.genes, vine)
+    }
+  }
+
+  claim every vine in @balcony.vines {
+    harvest.children_of(vine.pot, result) + @spares().count(spare => spare.parent == vine.pot)
+      <= vine.seed_count()
+  }
+
+  claim if @seed_count() == 0 and @plan.is_unchanged() {
+    result.size == @balcony.vines.size and every vine in @balcony.vines {
+      result.has(Seed { pot: vine.pot, genes: vine.genes, is_from_tin: vine.is_from_tin })
+    }
+  }
+
+  @plan.sowing(@unplanned_spring().0)
 }
 
 // This harvest's spares. They have dice of their own, so they change neither the sowing nor the
@@ -333,6 +351,10 @@ pub fn Garden.spares(self) -> List<Spare> {
 pub fn Garden.revise(edit self, move: Move) {
   claim identical(self, Garden { ..old self, plan: @plan })
   claim if fails { identical(self, old self) } else { @is_over() }
+  claim identical(@plan.carried, old @plan.carried)
+  claim every spare in @plan.tin {
+    (old @plan.tin).has(spare) or @plan.carried.has(spare) or (old @spares()).has(spare)
+  }
 
   if not @is_over() { fail Objection.season_not_over }
   @plan.make(move, @spares())
@@ -363,13 +385,25 @@ pub fn Garden.replant(edit self) {
     }
   }
 
-  // A harvest begins a new year, with a vine for each seed until the pots are full.
-  claim @past_years.size == (old @past_years).size + (if has_harvest { 1 } else { 0 })
-  claim if has_harvest {
-    @balcony.vines.size >= min(6, old @seed_count())
-      and @balcony.vines.count(vine => not vine.is_from_tin) <= old @seed_count()
+  // A seed leaves the tin just when it's sown or too old, and starting again can't bring it back.
+  claim if old @is_over() {
+    @plan.is_unchanged() and every spare: Spare {
+      @plan.tin.has(spare)
+        == ((old @plan.tin).has(spare)
+          and not (old @plan.from_tin).has(spare)
+          and @year() < spare.year + 3)
+    }
   }
 
+  claim if old @is_over() {
+    every pot in 0..pot_count {
+      (old @plan).from_tin[pot] is none or any vine in @balcony.vines { vine.pot == pot }
+    }
+  }
+
+  // A harvest begins a new year, with a vine for each seed until the pots are full.
+  claim @past_years.size == (old @past_years).size + (if has_harvest { 1 } else { 0 })
+  claim if has_harvest { @balcony.vines.size >= min(6, old @seed_count()) }
   claim if has_harvest and (old @plan).from_tin.all(laid => laid is none) {
     @balcony.vines.size == min(6, old @seed_count())
   }
@@ -380,6 +414,7 @@ pub fn Garden.replant(edit self) {
     }
   }
 
+  claim has_harvest or identical(@shadow, old @shadow)
   claim if old @is_over() { @age == 0 }
 
   // The almanac keeps its pages, and the new one has each vine's genes and seeds.
@@ -399,4 +434,8 @@ pub fn Garden.replant(edit self) {
   tin = @plan.tin_after(past_years.size + 1)
   @balcony.sow(seeds)
   self = spring(@luck, @balcony, shadow, past_years, tin)
+  prove @balcony.came_from(seeds)
+  prove every seed in seeds {
+    any vine in @balcony.vines { vine.pot == seed.pot and vine.genes == seed.genes }
+  }
 }

@@ -50,10 +50,26 @@ pub spec fn is_child_of(child: Genes, parent: Vine) -> Bool {
     and (child.grip - parent.genes.grip).abs() <= 1
 }
 
+pub spec fn children_of(parent: Pot, seeds: [Seed]) -> Int {
+  seeds.count(seed => seed.parent == parent)
+}
+
+spec fn stand_apart(vines: [Vine]) -> Bool {
+  every later in 0..vines.size {
+    every earlier in 0..later { vines[earlier].pot != vines[later].pot }
+  }
+}
+
 // Every parent's first child is sown before any second one, so it gets its parent's own pot.
 pub fn next_seeds(vines: [Vine], edit rng: Rng) -> List<Seed> {
   claim every seed in result {
-    any parent in vines { is_child_of(seed.genes, parent) }
+    not seed.is_from_tin and any parent in vines {
+      seed.parent == parent.pot and is_child_of(seed.genes, parent)
+    }
+  }
+
+  claim if stand_apart(vines) {
+    every i, parent in vines { children_of(parent.pot, result) == pots_won(vines)[i] }
   }
 
   claim result.size == min(pot_count, vines.sum(vine => vine.seed_count()))
@@ -65,11 +81,19 @@ pub fn next_seeds(vines: [Vine], edit rng: Rng) -> List<Seed> {
   var seeds = List<Seed>()
   for sibling in 0..pot_count {
     invariant seeds.size == shares.sum(share => min(share, sibling))
+    invariant if stand_apart(vines) {
+      every v, vine in vines { children_of(vine.pot, seeds) == min(shares[v], sibling) }
+    }
 
     proof one_more_round(shares, sibling)
     spec sown_before = seeds.size
     for i, parent in vines {
       invariant seeds.size == sown_before + shares[..i].count(share => share > sibling)
+      invariant if stand_apart(vines) {
+        every v, vine in vines {
+          children_of(vine.pot, seeds) == min(shares[v], if v < i { sibling + 1 } else { sibling })
+        }
+      }
 
       if sibling >= shares[i] { continue }
       seed = Seed {
@@ -90,9 +114,29 @@ pub fn next_seeds(vines: [Vine], edit rng: Rng) -> List<Seed> {
 
 // A vine that set more seeds than it won pots has one to spare.
 pub fn spares(vines: [Vine], year: Int, edit rng: Rng) -> List<Spare> {
+  claim every spare in result {
+    spare.year == year and any parent in vines {
+      spare.parent == parent.pot and is_child_of(spare.genes, parent)
+    }
+  }
+
+  claim if stand_apart(vines) {
+    every i, parent in vines {
+      result.count(spare => spare.parent == parent.pot)
+        == min(1, parent.seed_count() - pots_won(vines)[i])
+    }
+  }
+
   won = pots_won(vines)
   var found = List<Spare>()
   for i, parent in vines {
+    invariant if stand_apart(vines) {
+      every v, vine in vines {
+        found.count(spare => spare.parent == vine.pot)
+          == (if v < i { min(1, vine.seed_count() - won[v]) } else { 0 })
+      }
+    }
+
     if parent.seed_count() <= won[i] { continue }
     found.push(Spare { year, parent: parent.pot, genes: parent.genes.offspring(edit rng) })
   }
