@@ -257,6 +257,7 @@ pub fn Garden.grow(edit self) {
       }
     }
 
+    // No vine that's dry or waiting has grown.
     invariant every v, was in old @balcony.vines {
       not @is_held_back(was.pot) or @balcony.vines[v].joints.size == was.joints.size
     }

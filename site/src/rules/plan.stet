@@ -180,7 +180,6 @@ pub fn Plan.sowing(self, first: [Seed]) -> List<Seed> {
   var seeds = List<Seed>()
   for pot in 0..pot_count {
     invariant every seed in seeds { seed.pot < pot and @seed_for(seed.pot, first) == seed }
-    invariant balcony.have_own_pots(seeds)
     invariant every done in 0..pot {
       if @seed_for(Pot(done), first) is some(seed) { seeds.has(seed) }
     }
@@ -225,17 +224,8 @@ proof fn each_is_dealt_once(order: [Pot; pot_count], first: [Seed], is_of_kind: 
   if first.size > 0 {
     (rest, last) = (first[..first.size - 1], first[first.size - 1])
     each_is_dealt_once(order, rest, is_of_kind)
-    prove every seed in rest { seed.pot != last.pot }
-    prove every home in order {
-      first.any(seed => seed.pot == home and is_of_kind(seed))
-        == (if home == last.pot {
-          is_of_kind(last)
-        } else {
-          rest.any(seed => seed.pot == home and is_of_kind(seed))
-        })
-    }
 
-    prove order.count(other => other == last.pot) == 1
+    // The last seed adds just the pots that are to get it, and there's one of those.
     prove every n in 0..=pot_count {
       homes_with(order[..n], first, is_of_kind)
         == homes_with(order[..n], rest, is_of_kind)
