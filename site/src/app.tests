@@ -60,6 +60,11 @@ test "random use never breaks the page" {
   open_game(garden: played_for(2)).run_random_steps(40)
 }
 
+test "nor does random use at a harvest" {
+  set_time_limit(120s)
+  open_game(garden: played_for(10)).run_random_steps(40)
+}
+
 test "a whole season's garden reads back just as it was saved" {
   garden = played_for(10)
   expect json.try_decode<Garden>(json.encode(garden)) == garden

@@ -11,13 +11,16 @@ test "the harvest shows the plan, and it comes up, in a garden saved before ther
   garden = played_for(10)
   tab = open_game(garden: garden)
   if each(false, true) {
-    old_save = json.encode(garden).replace(`,"plan":` + json.encode(garden.plan), "")
-    expect not old_save.contains("plan")
+    old_save = json.encode(garden)
+      .replace(`,"plan":` + json.encode(garden.plan), "")
+      .replace(`,"is_from_tin":false`, "")
+    expect not old_save.contains("plan") and not old_save.contains("tin")
     tab.store(:local, "garden", old_save)
     tab.reload()
   }
 
   expect seed_rows(tab, "plan") == first_plan and marked_pots(tab) == [2, 5]
+  expect seed_rows(tab, "spares").size == 6 and seed_rows(tab, "tin") == []
   for move in ["Water all", "Sow year 2"] {
     tab.click(move)
     tab.click("Almanac")

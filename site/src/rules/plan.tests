@@ -228,3 +228,19 @@ test "a year that's tried again may take two more from the tin" {
 
   expect garden.year() == 2 and from_tin(garden) == [1, 2, 3, 4]
 }
+
+test "a saved plan is refused if its tin breaks a rule" {
+  genes = `"genes":{"family":"sweet_pea","reach":30,"grip":4}`
+  spares = wall.pots.map(pot => "\{\"year\":1,\"parent\":{pot},{genes}}")
+  (tin, laid, opens) = each<(List<Int>, List<Int>, Bool)>(
+    ([0, 1, 2, 3], [0, 1], true),
+    ([0, 1, 2, 3, 4], [], false),
+    ([0, 0], [], false),
+    ([0], [1], false),
+    ([0], [0, 0], false),
+    ([0, 1, 2], [0, 1, 2], false),
+  )
+  from_tin = wall.pots.map(pot => if pot < laid.size { spares[laid[pot]] } else { "null" })
+  saved = "\{\"tin\":[{tin.map(i => spares[i]).join(",")}],\"from_tin\":[{from_tin.join(",")}]}"
+  expect (json.try_decode<Plan>(saved) is not none) == opens
+}
