@@ -380,7 +380,9 @@ pub fn Garden.replant(edit self) {
           and any parent in old @balcony.vines { harvest.is_child_of(child.genes, parent) }
       } else {
         any was in old @balcony.vines {
-          child.genes == was.genes and child.is_from_tin == was.is_from_tin
+          was.pot == (old @plan).order[child.pot]
+            and child.genes == was.genes
+            and child.is_from_tin == was.is_from_tin
         }
       }
     }

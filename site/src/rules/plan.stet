@@ -158,7 +158,9 @@ pub fn Plan.sowing(self, first: [Seed]) -> List<Seed> {
     if @from_tin[seed.pot] is some(spare) {
       seed.is_from_tin and seed.genes == spare.genes
     } else {
-      any was in first { seed == Seed { ..was, pot: seed.pot } }
+      any was in first {
+        was.pot == @order[seed.pot] and seed == Seed { ..was, pot: seed.pot }
+      }
     }
   }
 
