@@ -4,7 +4,7 @@ import json { Json }
 import ./genes { Genes }
 import ./point { Point }
 import ./shadow { Shadow }
-import ./support { Support }
+import ./support { Material, Support }
 import ./vine { Hold, Joint, Vine }
 import ./wall { Pot }
 
@@ -146,6 +146,18 @@ pub fn Balcony.remove(edit self, id: Int) {
 
   @vines = @vines.map(vine => vine.released_from(id))
   _ = @supports.swap_remove(id)
+}
+
+// The support gets a new id, which makes it the newest.
+pub fn Balcony.refit(edit self, id: Int, material: Material) {
+  require @supports.has(id)
+
+  var supports = copy @supports
+  supports[@next_support_id] = Support { ..@supports[id], material }
+  _ = supports.swap_remove(id)
+  @vines = @vines.map(vine => vine.handed_over(id, @next_support_id, supports))
+  @supports = supports
+  @next_support_id += 1
 }
 
 pub fn Balcony.bend(edit self, index: Int, pose: [Point]) {

@@ -106,7 +106,7 @@ fn find_on(support_id: Int, vine: Vine, supports: Map<Int, Support>) -> Track? {
 
   (support, tip) = (supports[support_id], vine.tip().at)
   if not support.touches(tip) { return none }
-  is_new = not vine.joints.any(joint => joint.holds(support_id))
+  is_new = not vine.is_on(support_id)
   way = way_along(support, tip, is_new and not vine.genes.twines())
   track = Track(support, Hold { support_id, way })
   if not may_hold(vine.genes, tip, track.hold, supports) { return none }

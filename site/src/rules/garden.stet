@@ -12,7 +12,7 @@ import ./harvest { Spare }
 import ./plan { Move, Objection, Plan, Tin }
 import ./point { Point }
 import ./shadow { Shadow }
-import ./support { Support }
+import ./support { Material, Support }
 import ./sweep
 import ./vine { Vine }
 import ./wall { Pot, pot_count }
@@ -25,7 +25,14 @@ pub const full_pot = 3 * ticks_per_day
 // How many more ticks a pot's water will last.
 pub type Water = Int where 0 <= it <= full_pot
 
-pub type Refusal = season_over | none_left_today | wall_full | too_short
+pub type Refusal =
+  | season_over
+  | none_left_today
+  | wall_full
+  | too_short
+  | too_long
+  | cannot_grip(Pot)
+  | held_too_loosely(Pot)
 
 pub data PastVine { genes: Genes, seeds: Size, is_from_tin: Bool = false }
 pub data PastYear { vines: List<PastVine> }
@@ -40,7 +47,7 @@ pub type Garden {
   pub readonly past_years: List<PastYear> = [],
   // This counts every tick, since tips circle even while the day stands still.
   pub readonly clock: Size = 0,
-  // The supports that were placed today have this id or a later one.
+  // The supports that were placed or refitted today have this id or a later one.
   first_id_today: Int,
   // A tip that has been promised a support doesn't grow until the clock reads this, by when it has
   // taken hold. It could otherwise outgrow its ring before it came round.
@@ -186,6 +193,30 @@ pub fn Garden.remove(edit self, support_id: Int) {
 
   @balcony.remove(support_id)
   @grows_again_at = @waits_after(none)
+}
+
+// Returns false if there's nothing to change.
+pub fn Garden.refit(edit self, support_id: Int, material: Material) -> Bool {
+  support = @balcony.supports.get(support_id) else return false
+  if support.material == material { return false }
+  if @is_over() { fail Refusal.season_over }
+  if support_id < @first_id_today and @supports_left() <= 0 { fail Refusal.none_left_today }
+  if support.is_too_long_for(material) { fail Refusal.too_long }
+
+  // It's tried on a copy, since a refit mustn't put a vine off its support.
+  var refitted = copy @balcony
+  refitted.refit(support_id, material)
+  for index, was in @balcony.vines {
+    if not was.is_on(support_id) { continue }
+    if not was.genes.suits(material) { fail Refusal.cannot_grip(was.pot) }
+    now = refitted.vines[index]
+    if not now.is_on(@balcony.next_support_id) or now.anchor() != was.anchor() {
+      fail Refusal.held_too_loosely(was.pot)
+    }
+  }
+
+  @balcony = refitted
+  true
 }
 
 pub fn Garden.pour(edit self, pot: Pot) {

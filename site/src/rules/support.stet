@@ -20,6 +20,11 @@ pub fn Support.new(material: Material, from: Point, to: Point) -> Support {
 
 pub fn Support.length(self) -> F64 { @foot.distance_to(@head) }
 
+// Only a cane may be long. The others are measured to the nearest centimeter.
+pub fn Support.is_too_long_for(self, material: Material) -> Bool {
+  material != :cane and @length().round() > material.longest
+}
+
 // Whether it rises at 30 degrees or more.
 pub fn Support.is_steep(self) -> Bool { (@head.y - @foot.y) * 2.0 >= @length() }
 

@@ -160,6 +160,8 @@ pub fn Vine.anchor(self) -> Int {
   @joints.find_last_where(joint => joint.hold is not none) else 0
 }
 
+pub fn Vine.is_on(self, support_id: Int) -> Bool { @joints.any(joint => joint.holds(support_id)) }
+
 pub fn Vine.free_segments(self) -> Int { @joints.size - 1 - @anchor() }
 
 // Whether the joints could move to these places, with the root and every hold staying put, and no
@@ -220,6 +222,21 @@ pub fn Vine.attach(edit self, hold: Hold, supports: Map<Int, Support>) {
 pub fn Vine.released_from(self, support_id: Int) -> Vine {
   joints = @joints.map(joint => if joint.holds(support_id) {
     Joint { ..joint, hold: none }
+  } else {
+    joint
+  })
+
+  Vine { ..self, joints }
+}
+
+// The holds on one support pass to the one that has taken its place, if the rule allows them there.
+pub fn Vine.handed_over(self, from_id: Int, to_id: Int, supports: Map<Int, Support>) -> Vine {
+  joints = @joints.map(joint => if joint.hold is some(hold) and hold.support_id == from_id {
+    passed = Hold { ..hold, support_id: to_id }
+    Joint {
+      ..joint,
+      hold: if may_hold(@genes, joint.at, passed, supports) { passed } else { none },
+    }
   } else {
     joint
   })

@@ -1,0 +1,147 @@
+import json
+import ./balcony { Seed }
+import ./garden { Garden, Refusal, grow_days, sown_with, tall, with_stack, with_trellis }
+import ./genes { Family, Genes, Grip }
+import ./growth
+import ./point { Point }
+import ./support { Material, Support }
+
+fn newest(garden: Garden) -> Int {
+  garden.balcony.supports.keys().max() else panic("a bare wall")
+}
+
+// A support that's above every seedling's ring.
+fn high(material: Material, length: F64 = 60.0) -> Support {
+  Support(material, Point(60.0, 100.0), Point(60.0, 100.0 + length))
+}
+
+test "a refit keeps both ends, and makes the support the newest and one of today's" {
+  var garden = with_stack(high(:pole), 2)
+  expect garden.refit(2, :string)
+  expect garden.balcony.supports
+    == Map.of([3, 4], id => (id, high(if id == 3 { :pole } else { :string })))
+  expect garden.supports_left() == 2
+  expect garden.refit(4, :cane)
+  expect garden.supports_left() == 2
+  var tomorrow = copy garden
+  garden.remove(5)
+  expect garden.supports_left() == 3
+  grow_days(edit tomorrow, 1)
+  expect tomorrow.supports_left() == 3
+  expect tomorrow.refit(5, :pole)
+  expect tomorrow.supports_left() == 2
+}
+
+test "with none left today, only today's supports can be refitted, however full the wall is" {
+  var garden = with_stack(high(:pole), 60)
+  for id in 2..5 { expect garden.refit(id, :cane) }
+
+  before = garden
+  expect garden.refit(5, :cane) fails Refusal.none_left_today
+  expect garden == before
+  expect garden.refit(newest(garden), :string)
+  expect (garden.balcony.supports.size, garden.supports_left()) == (60, 0)
+}
+
+test "the same material, or a support that's gone, changes nothing and is never refused" {
+  var garden = with_stack(high(:pole), 1)
+  grow_days(edit garden, each(0, 10))
+  before = garden
+  expect not garden.refit(2, :pole) and not garden.refit(0, :cane)
+  expect garden == before
+}
+
+test "no support is refitted after the season, even one of the last day's" {
+  var garden = with_trellis([])
+  grow_days(edit garden, 9)
+  garden.place(high(:pole))
+  grow_days(edit garden, 1)
+  expect garden.refit(2, :cane) fails Refusal.season_over
+}
+
+test "a support that's over 80 cm, to the nearest centimeter, can only be a cane" {
+  material = each(Material.pole, Material.string)
+  var short = with_stack(high(:cane, length: 80.49), 1)
+  expect short.refit(2, material)
+  var long = with_stack(high(:cane, length: 80.5), 1)
+  expect long.refit(2, material) fails Refusal.too_long
+  long = with_stack(high(material, length: 80.5), 1)
+  expect long.refit(2, :cane)
+}
+
+const top = 100.0
+
+// One vine in the second pot, which has caught support 0 and then grown for this many ticks.
+fn climbing(family: Family, grip: Grip, material: Material, ticks: Int) -> Garden {
+  var garden = sown_with([Seed { pot: 1, genes: Genes { family, reach: 30, grip } }])
+  garden.place(Support(material, Point(85.0, 22.0), Point(90.0, top)))
+  garden.pour(1)
+  while garden.balcony.vines[0].tip().hold is none { garden.sway() }
+
+  for _ in 0..ticks { garden.grow() }
+
+  garden
+}
+
+test "a support can't become what the vine on it couldn't grip" {
+  (family, grip, from, to) = each(
+    (Family.runner_bean, Grip(3), Material.pole, Material.cane),
+    (Family.runner_bean, Grip(6), Material.cane, Material.string),
+    (Family.sweet_pea, Grip(3), Material.string, Material.cane),
+    (Family.sweet_pea, Grip(6), Material.string, Material.pole),
+  )
+
+  // It's partway up, or has gone past the top.
+  var garden = climbing(family, grip, from, each(200, 1000))
+  before = garden
+  expect garden.refit(0, to) fails Refusal.cannot_grip(1)
+  expect garden == before
+}
+
+test "a pole that has only just been caught can be a cane once its vine has climbed a little" {
+  var garden = climbing(:runner_bean, 4, :pole, 0)
+  before = garden
+  expect garden.refit(0, :cane) fails Refusal.held_too_loosely(1)
+  expect garden == before
+  garden = climbing(:runner_bean, 4, :pole, 60)
+  expect garden.refit(0, :cane)
+}
+
+test "wherever a vine has got to, a refit leaves its stem still, and it climbs on to the top" {
+  set_time_limit(120s)
+  (family, from, to) =
+    (each(Family.runner_bean, Family.sweet_pea), each(Material.all), each(Material.all))
+  if from == to { return }
+  var before = climbing(family, 7, from, 0), tries = 0, refusals = 0
+  while growth.activity(before.balcony.vines[0], before.balcony.supports) is :climbing(_) {
+    var garden = copy before
+    was = garden.balcony.vines[0]
+    for _ in 0..21 { before.grow() }
+
+    tries += 1
+    _ = garden.refit(0, to) catch :held_too_loosely(_) {
+      expect not Support { ..garden.balcony.supports[0], material: to }.touches(
+        was.joints[was.anchor()].at
+      )
+      refusals += 1
+      continue
+    }
+
+    for j, joint in garden.balcony.vines[0].joints {
+      expect joint.at == was.joints[j].at and joint.flower == was.joints[j].flower
+      expect joint.holds(1)
+        == (was.joints[j].holds(0) and garden.balcony.supports[1].touches(joint.at))
+    }
+
+    expect json.try_decode<Garden>(json.encode(garden)) == garden
+    while growth.activity(garden.balcony.vines[0], garden.balcony.supports) == :climbing(to) {
+      garden.grow()
+    }
+
+    vine = garden.balcony.vines[0]
+    expect vine.joints[vine.anchor()].at.y > top - 2.0
+  }
+
+  expect tries > 20 and refusals < tries
+  expect refusals == 0 or to.radius < from.radius
+}
