@@ -21,6 +21,7 @@ pub table refusal(reason: Refusal) -> Text {
   :too_long              => "That's too long for a pole or a string. Over 80 cm, it can only be a cane."
   :cannot_grip(pot)      => "The vine in pot {pot + 1} is on that, and can't grip the new material."
   :held_too_loosely(pot) => "The vine in pot {pot + 1} would slip off something so thin. Try again once it has climbed on."
+  :promised(pot)         => "The tip in pot {pot + 1} has been promised a hold, and would miss it."
 }
 
 pub table objection(reason: Objection) -> Str {

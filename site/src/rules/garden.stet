@@ -33,6 +33,7 @@ pub type Refusal =
   | too_long
   | cannot_grip(Pot)
   | held_too_loosely(Pot)
+  | promised(Pot)
 
 pub data PastVine { genes: Genes, seeds: Size, is_from_tin: Bool = false }
 pub data PastYear { vines: List<PastVine> }
@@ -53,12 +54,15 @@ pub type Garden {
   // taken hold. It could otherwise outgrow its ring before it came round.
   grows_again_at: [Size; pot_count] = [0; pot_count],
   pub readonly plan: Plan = Plan([]),
+  // When a waiting tip's promise runs out. A refit may put off its hold until then.
+  promised_until: [Size; pot_count] = [0; pot_count],
 }
   // allow(slow-guard): With six pots, it's settled by the seventh vine.
   claim @balcony.is_well_planted()
   claim @balcony.supports.size <= most_supports
   // No vine is kept waiting for more than a day.
   claim every pot in 0..pot_count { @grows_again_at[pot] <= @clock + ticks_per_day }
+  claim every pot in 0..pot_count { @promised_until[pot] <= @clock + ticks_per_day }
 
 pub Garden is Json
 
@@ -137,7 +141,13 @@ pub fn Garden.obstacle(self) -> Refusal? {
 pub fn Garden.place(edit self, support: Support) {
   claim identical(@balcony.vines, old @balcony.vines)
   claim if fails { identical(self, old self) } else { @balcony.gained_only(support, old @balcony) }
-  claim identical(self, Garden { ..old self, balcony: @balcony, grows_again_at: @grows_again_at })
+  claim identical(self, Garden {
+    ..old self,
+    balcony: @balcony,
+    grows_again_at: @grows_again_at,
+    promised_until: @promised_until,
+  })
+
   claim fails
     == (old @is_over()
       or old @supports_left() <= 0
@@ -153,6 +163,12 @@ pub fn Garden.place(edit self, support: Support) {
   if @obstacle() is some(refusal) { fail refusal }
   if support.length() < shortest_support { fail Refusal.too_short }
   @balcony.add(support)
+
+  // A tip that's waiting already keeps its earlier promise.
+  for pot in wall.pots {
+    if not @is_waiting(pot) { @promised_until[pot] = @clock + ticks_per_day }
+  }
+
   @grows_again_at = @waits_after(support)
 }
 
@@ -176,7 +192,8 @@ fn Garden.waits_after(self, added: Support?) -> [Size; pot_count] {
   for index, vine in @balcony.vines {
     is_offered =
       added is some(support) and sweep.current_ring_meets(vine, support, @balcony.supports)
-    limit = if is_offered { sweep.longest_wait } else { @grows_again_at[vine.pot] - @clock - 1 }
+    left = @grows_again_at[vine.pot] - @clock - 1
+    limit = if is_offered { max(left, sweep.longest_wait) } else { left }
     if sweep.ticks_to_catch(@balcony, index, @clock, limit) is some(ticks) {
       ends[vine.pot] = @clock + ticks + 1
     }
@@ -215,8 +232,26 @@ pub fn Garden.refit(edit self, support_id: Int, material: Material) -> Bool {
     }
   }
 
+  @grows_again_at = @waits_kept_on(refitted)
   @balcony = refitted
   true
+}
+
+// When each vine may grow again after a refit, which has to leave every promised tip a hold in
+// time.
+fn Garden.waits_kept_on(self, refitted: Balcony) -> [Size; pot_count] {
+  var ends = @grows_again_at
+  for index, vine in refitted.vines {
+    if not @is_waiting(vine.pot) or vine.tip().hold is not none { continue }
+
+    // A garden from before there were refits has only the wait to go by.
+    limit = max(@promised_until[vine.pot], @grows_again_at[vine.pot]) - @clock - 1
+    ticks =
+      sweep.ticks_to_catch(refitted, index, @clock, limit) else fail Refusal.promised(vine.pot)
+    ends[vine.pot] = @clock + ticks + 1
+  }
+
+  ends
 }
 
 pub fn Garden.pour(edit self, pot: Pot) {

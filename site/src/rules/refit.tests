@@ -145,3 +145,73 @@ test "wherever a vine has got to, a refit leaves its stem still, and it climbs o
   expect tries > 20 and refusals < tries
   expect refusals == 0 or to.radius < from.radius
 }
+
+fn upright(material: Material, x: F64) -> Support {
+  Support(material, Point(x, 10.0), Point(x, 85.0))
+}
+
+// A bean with grip 4, whose ring was green for pole 0. Its tip has yet to come round.
+fn promised_a_pole() -> Garden {
+  var garden =
+    sown_with([Seed { pot: 1, genes: Genes { family: :runner_bean, reach: 30, grip: 4 } }])
+  expect garden.promised_by(upright(:pole, 95.0)) == [1]
+  garden.place(upright(:pole, 95.0))
+  garden
+}
+
+fn ticks_until_held(take garden: Garden) -> Int {
+  start = garden.clock
+  while garden.balcony.vines[0].tip().hold is none and not garden.is_over() { garden.grow() }
+
+  garden.clock - start
+}
+
+test "a refit is refused if it would leave a promised tip nothing to take" {
+  var garden = promised_a_pole()
+  before = garden
+  expect garden.refit(0, :string) fails Refusal.promised(1)
+  expect garden == before
+
+  // Another pole can keep the promise in its place.
+  garden.place(upright(:pole, 75.0))
+  expect garden.refit(0, :string)
+  expect ticks_until_held(garden) <= 420
+}
+
+test "a promised tip waits a little longer for a support that's been made thinner" {
+  var garden = promised_a_pole()
+  for_the_pole = ticks_until_held(garden)
+  expect garden.refit(0, :cane)
+  expect for_the_pole < ticks_until_held(garden) < for_the_pole + 10
+}
+
+test "refits can't put a promised hold off for more than a day" {
+  var garden = promised_a_pole(), grippable = 0, other = 1, swaps = 0
+  garden.place(upright(:string, 75.0))
+
+  // Just as the tip comes to the pole, the pole and the string change places.
+  while garden.balcony.vines[0].tip().hold is none {
+    if ticks_until_held(garden) == 1 {
+      expect garden.refit(other, :pole)
+      other = newest(garden)
+      if (garden.refit(grippable, :string) catch :promised(1) { false }) {
+        (grippable, other) = (other, newest(garden))
+        swaps += 1
+      }
+    }
+
+    garden.sway()
+  }
+
+  expect swaps >= 3 and garden.clock <= 420
+}
+
+test "a garden that was saved before there were refits opens, and keeps its promises" {
+  saved = json.encode(promised_a_pole()).replace(`,"promised_until":[420,420,420,420,420,420]`, "")
+  expect not saved.contains("promised_until")
+  var garden = json.decode<Garden>(saved)
+  expect garden.refit(0, :string) fails Refusal.promised(1)
+  garden.place(high(:pole))
+  expect garden.refit(1, :string)
+  expect ticks_until_held(garden) == ticks_until_held(promised_a_pole())
+}

@@ -119,12 +119,22 @@ test "a green ring's tip takes hold within a day, whatever else is done but a cu
     expect garden.place(support) succeeds
     share_grown = [0.0, 0.5, 1.0][rng.below(3)]
     (reload_at, water_at, place_at) = (rng.below(200), rng.below(200), rng.below(200))
+    refits_at = List.filled_by(rng.below(4), _ => rng.below(200))
     for tick in 0..420 {
       if hold_count(garden) > hold_count(before) { break }
       if tick == reload_at { garden = json.decode<Garden>(json.encode(garden)) }
       if tick == water_at { garden.pour(seed.pot) }
       if tick == place_at {
         garden.place(drawn_near(ring, edit rng)) catch :too_short {}
+      }
+
+      if refits_at.has(tick) {
+        // Only the supports that were placed in this test are refitted.
+        ids = garden.balcony.supports.keys().filter(id => id >= before.balcony.next_support_id)
+        _ = garden.refit(ids[rng.below(ids.size)], Material.all[rng.below(3)]) catch :promised(_)
+            | :none_left_today {
+          false
+        }
       }
 
       if rng.chance(share_grown) { garden.grow() } else { garden.sway() }
