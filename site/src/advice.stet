@@ -2,7 +2,7 @@
 import ./rules/garden { Garden }
 import ./rules/growth { Activity }
 import ./rules/shoot
-import ./rules/support { Support }
+import ./rules/support { Material, Support }
 import ./rules/vine { Vine }
 import ./rules/wall
 import ./wording
@@ -12,6 +12,10 @@ const highest_helped = wall.height - 45.0
 
 pub const for_shears =
   "Click a support to take it down. Whatever held it lets go, and no stem is cut."
+
+pub fn for_refit(material: Material) -> Text {
+  "Click a support to make it a {material.name}. It keeps its ends, and counts as one of today's."
+}
 
 pub fn for_draft(draft: Support, vines: [Vine]) -> Text {
   measure = "{draft.material.label}, {draft.length().to_fixed(0)} cm."

@@ -18,6 +18,7 @@ claim before play.start_over() { dialog.confirm returned true }
 
 // Nothing takes a support down but the end of a press on the wall. Time and sowing never do.
 claim never uses Balcony.remove except [tools.release]
+claim never uses Balcony.refit except [tools.release]
 
 view Page() {
   var keys = shortcuts.Listener()
@@ -50,6 +51,8 @@ view Advice() {
       {advice.for_draft(draft, play.garden.balcony.vines)}
     } else if tools.tool == :shears {
       {advice.for_shears}
+    } else if tools.tool == :refit {
+      {advice.for_refit(tools.last_material)}
     } else {
       {advice.for_garden(play.garden)}
     }

@@ -11,6 +11,7 @@ pub live all: List<Command<Shortcut>> = [
   Command { id: :choose(:build(:cane)), label: "Cane", keys: "2" },
   Command { id: :choose(:build(:string)), label: "String", keys: "3" },
   Command { id: :choose(:shears), label: "Shears", keys: "4" },
+  Command { id: :choose(:refit), label: "Refit", keys: "5" },
   Command { id: :water, label: "Water all", keys: "w" },
   Command { id: :grow, label: "Grow or pause", keys: "g" },
   Command { id: :fast, label: "Fast days", keys: "f" },

@@ -17,6 +17,7 @@ test "the keys work the tools and the day, and opening the help pauses it" {
   tab.click("How to play")
   expect tab.is_visible("Match the habit")
   expect tab.is_visible("Green is a promise, and orange a forecast")
+  expect tab.is_visible("Refit what's the wrong material")
   expect tab.is_visible("Plan the sowing") and tab.is_visible("Keep seed in the tin")
   tab.press("escape")
   expect tab.is_visible("Go on")

@@ -6,7 +6,7 @@ import ./rules/calendar
 import ./rules/garden { Garden, Refusal }
 import ./rules/news
 import ./rules/plan { Move }
-import ./rules/support { Support }
+import ./rules/support { Material, Support }
 import ./rules/wall { Pot }
 import ./wording
 
@@ -55,6 +55,11 @@ pub fn remove(support_id: Int) {
 
   @garden.remove(support_id)
   save()
+}
+
+pub fn refit(support_id: Int, material: Material) {
+  is_changed = @garden.refit(support_id, material) catch refusal { return explain(refusal) }
+  if is_changed { save() }
 }
 
 pub fn water(pots: [Pot]) {

@@ -79,8 +79,8 @@ fn use_key(event: KeyEvent) {
 fn animate(canvas: HTMLCanvasElement) {
   var scene = Scene.on(canvas) else return
   loop {
-    material = if tools.tool is :build(chosen) { some(chosen) } else { none }
-    aim = Aim { material, pointer: tools.pointer, draft: tools.draft, doomed: tools.doomed }
+    material = if tools.tool == :shears { none } else { some(tools.last_material) }
+    aim = Aim { material, pointer: tools.pointer, draft: tools.draft, picked: tools.picked }
     scene.draw(play.garden, aim, effects.showing, play.is_fast)
     _ = await Window.next_frame()
   }

@@ -35,6 +35,14 @@ pub view Toolbar() {
         <Icon name={icons.scissors}/>
         "Shears"
       </button>
+      <button
+        aria-pressed={tools.tool == :refit}
+        data-tip="Change a support to the material that you last had in hand."
+        on.click={tools.choose(:refit)}
+      >
+        <Icon name={icons.wrench}/>
+        "Refit as {tools.last_material.name}"
+      </button>
     </div>
     <p class="allowance">"{@left} of {supports_per_day} left today"</p>
     <button class="water" on.click={play.water(wall.pots)}>

@@ -8,19 +8,23 @@ import ./rules/support { Material, Support }
 // A press that moves fewer centimeters than this is a click.
 const click_slop = 5.0
 
-pub type Tool = build(Material) | shears
+pub type Tool = build(Material) | shears | refit
 
 // A support's first end is `dragging` until the press that chose it is over, and then `pinned`.
 // The second click is `finishing`, unless it turns into a drag of its own. A press is `cutting` if
-// it began with the shears in hand.
+// it began with the shears in hand, and `refitting` if it began with Refit.
 type Gesture =
   | idle
   | dragging(Point)
   | pinned(Point)
   | finishing(start: Point, pressed: Point)
   | cutting
+  | refitting
 
 pub var tool = Tool.build(:pole)
+
+// The material that was last in hand, which is what Refit uses.
+pub var last_material = Material.pole
 pub var pointer: Point? = none
 var gesture = Gesture.idle
 var recent_cuts: List<Cut> = []
@@ -32,15 +36,15 @@ pub live draft: Support? = match (@tool, @gesture) {
   else => none
 }
 
-// The id of the support that the shears would cut.
-pub live doomed: Int? = match (@tool, @pointer) {
-  (:shears, some(at)) => aiming.support_at(at, play.garden.balcony.supports)
+// The id of the support that the shears would cut, or that Refit would change.
+pub live picked: Int? = match (@tool, @pointer) {
+  (:shears | :refit, some(at)) => aiming.support_at(at, play.garden.balcony.supports)
   else => none
 }
 
 pub fn choose(chosen: Tool) {
   @tool = chosen
-  if chosen == :shears { cancel() }
+  if chosen is :build(material) { @last_material = material } else { cancel() }
 }
 
 pub fn cancel() { @gesture = :idle }
@@ -56,6 +60,7 @@ pub fn press(at: Point) {
   @pointer = at
   @gesture = match (@tool, @gesture) {
     (:shears, _) => :cutting
+    (:refit, _) => :refitting
     (_, :pinned(start)) => :finishing(start, at)
     else => :dragging(at)
   }
@@ -71,12 +76,16 @@ pub fn release(at: Point, time_ms: F64) {
   @pointer = at
   match @gesture {
     :cutting => {
-      if @doomed is some(id) {
+      if @picked is some(id) {
         play.remove(id)
         @recent_cuts.retain(cut => cut.is_recent(time_ms))
         @recent_cuts.push(Cut { at, time_ms })
       }
 
+      cancel()
+    }
+    :refitting => {
+      if @picked is some(id) { play.refit(id, @last_material) }
       cancel()
     }
     :dragging(start) if start.distance_to(at) < click_slop => click(start)

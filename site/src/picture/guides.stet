@@ -10,8 +10,9 @@ import ../rules/vine { Vine }
 import ./brush { Pen }
 import ./supports
 
-// `material` is none while the shears are in hand, and `doomed` is the id of what they'd cut.
-pub data Aim { material: Material?, pointer: Point?, draft: Support?, doomed: Int? }
+// `material` is none while the shears are in hand, and `picked` is the id of what they'd cut, or of
+// what Refit would change.
+pub data Aim { material: Material?, pointer: Point?, draft: Support?, picked: Int? }
 
 pub fn draw(pen: Pen, garden: Garden, aim: Aim) {
   trellis = garden.balcony.supports
@@ -22,8 +23,9 @@ pub fn draw(pen: Pen, garden: Garden, aim: Aim) {
     }
   }
 
-  if aim.doomed is some(id) and trellis.get(id) is some(support) {
-    brush.line(pen, [support.foot, support.head], "#e5322ab0", 5.0)
+  if aim.picked is some(id) and trellis.get(id) is some(support) {
+    color = if aim.material is none { "#e5322ab0" } else { "#1f7fe0b0" }
+    brush.line(pen, [support.foot, support.head], color, 5.0)
   }
 
   if aim.draft is some(draft) {
