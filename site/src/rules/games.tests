@@ -24,8 +24,20 @@ fn offer(garden: Garden, edit rng: Rng) -> Support {
   Support(Material.all[rng.below(3)], tip, wall.nearest_fixing(end))
 }
 
+// Tries to refit a support that a vine is on, and returns whether it did.
+fn refit_held(edit garden: Garden, edit rng: Rng) -> Bool {
+  vine = garden.balcony.vines[rng.below(garden.balcony.vines.size)]
+  hold = vine.joints[vine.anchor()].hold else return false
+  garden.refit(hold.support_id, Material.all[rng.below(3)]) catch :too_long
+      | :cannot_grip(_)
+      | :held_too_loosely(_)
+      | :promised(_) {
+    false
+  }
+}
+
 fn tend(edit garden: Garden, edit rng: Rng) {
-  var placed = 0
+  var placed = if refit_held(edit garden, edit rng) { 1 } else { 0 }
   for _ in 0..4 {
     support = offer(garden, edit rng)
     if placed < 3 and support.length() >= 12.0 {

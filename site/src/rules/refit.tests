@@ -1,4 +1,6 @@
 import json
+import random
+import ../helpers { played_for }
 import ./balcony { Seed }
 import ./garden { Garden, Refusal, grow_days, sown_with, tall, with_stack, with_trellis }
 import ./genes { Family, Genes, Grip }
@@ -214,4 +216,96 @@ test "a garden that was saved before there were refits opens, and keeps its prom
   garden.place(high(:pole))
   expect garden.refit(1, :string)
   expect ticks_until_held(garden) == ticks_until_held(promised_a_pole())
+}
+
+// The model's wall is a list of these, from the oldest to the newest.
+data Standing { support: Support, day: Int }
+
+// The ticket's rules for a bare wall, which needn't know about ids.
+fn model_refusal(wall: [Standing], place: Int, material: Material, day: Int) -> Refusal? {
+  support = wall[place].support
+  if day == 10 { return :season_over }
+  if wall[place].day != day and wall.count(other => other.day == day) == 3 {
+    return :none_left_today
+  }
+
+  if material != :cane and support.head.y - support.foot.y >= 80.5 { :too_long } else { none }
+}
+
+fn refusal_of(edit garden: Garden, id: Int, material: Material) -> Refusal? {
+  _ = garden.refit(id, material) catch refusal { return refusal }
+  none
+}
+
+test "a season of placing, cutting and refitting agrees with a model that dates each support" {
+  set_time_limit(120s)
+  var rng = random.new(each(0..20)), day = 0, refits = 0
+
+  // The only vine is far from the supports.
+  var garden = sown_with([Seed { pot: 5, genes: Genes { family: :sweet_pea, reach: 20, grip: 1 } }])
+  var wall = List<Standing>()
+  for step in 1..=220 {
+    ids = garden.balcony.supports.keys().sorted()
+    (material, move) = (Material.all[rng.below(3)], rng.below(6))
+    if move < 2 or wall.is_empty() {
+      support = high(
+        material,
+        length: if material == :cane {
+          79.0 + F64(rng.below(4))
+        } else {
+          60.0 + F64(rng.below(20))
+        },
+      )
+      if day < 10 and wall.count(other => other.day == day) < 3 {
+        garden.place(support)
+        wall.push(Standing { support, day })
+      } else {
+        expect garden.place(support) fails _
+      }
+    } else if move == 2 and rng.chance(0.5) {
+      place = rng.below(wall.size)
+      garden.remove(ids[place])
+      _ = wall.remove(place)
+    } else {
+      place = rng.below(wall.size)
+      was = wall[place].support
+      if was.material == material {
+        expect not garden.refit(ids[place], material)
+      } else if model_refusal(wall, place, material, day) is some(refusal) {
+        expect refusal_of(edit garden, ids[place], material) == refusal
+      } else {
+        expect garden.refit(ids[place], material)
+        _ = wall.remove(place)
+        wall.push(Standing { support: Support { ..was, material }, day })
+        refits += 1
+      }
+    }
+
+    supports = garden.balcony.supports
+    expect supports.keys().sorted().map(id => supports[id]) == wall.map(other => other.support)
+    expect garden.supports_left()
+      == (if day == 10 { 0 } else { 3 - wall.count(other => other.day == day) })
+    if step % 20 == 0 and day < 10 {
+      grow_days(edit garden, 1, is_watered: false)
+      day += 1
+    }
+  }
+
+  expect refits > 10
+}
+
+test "a seedling takes a refitted string within the day, wherever its tip had circled to" {
+  set_time_limit(120s)
+  var morning = played_for(10)
+  morning.replant()
+  pole = morning.balcony.supports.keys()
+      .first_where(id => morning.balcony.supports[id].foot == Point(232.0, 10.0))
+    else panic("no pole")
+  for _ in 0..17 {
+    var garden = copy morning
+    expect garden.refit(pole, :string)
+    grow_days(edit garden, 1)
+    expect garden.balcony.vines[4].is_on(newest(garden))
+    for _ in 0..10 { morning.sway() }
+  }
 }
