@@ -83,6 +83,41 @@ pub spec fn Balcony.gained_only(self, support: Support, earlier: Balcony) -> Boo
     }
 }
 
+// This support has given way to the newest, which has the same ends and this material. The others
+// are as they were.
+pub spec fn Balcony.refitted_only(self, id: Int, material: Material, earlier: Balcony) -> Bool {
+  new_id = earlier.next_support_id
+  earlier.supports.get(id) is some(was)
+    and not @supports.has(id)
+    and not earlier.supports.has(new_id)
+    and identical(@supports.get(new_id), some(Support { ..was, material }))
+    and @supports.size == earlier.supports.size
+    and every other: Int {
+      other == id or other == new_id or identical(@supports.get(other), earlier.supports.get(other))
+    }
+}
+
+// Each joint is where it was, with its flower. One that held this support holds the newest in its
+// place, just if it touches that and can grip it, and no other hold has changed.
+pub spec fn Balcony.handed_over_only(self, id: Int, earlier: Balcony) -> Bool {
+  new_id = earlier.next_support_id
+  @supports.get(new_id) is some(support)
+    and @grew_from(earlier)
+    and every v, before in earlier.vines {
+      @vines[v].joints.size == before.joints.size and every j, was in before.joints {
+        now = @vines[v].joints[j]
+        identical(now.at, was.at)
+          and now.flower == was.flower
+          and if was.hold is some(hold) and hold.support_id == id {
+            is_fair = support.touches(was.at) and before.genes.can_grip(support)
+            now.hold == (if is_fair { some(Hold { ..hold, support_id: new_id }) } else { none })
+          } else {
+            now.hold == was.hold
+          }
+      }
+    }
+}
+
 // The supports are as they were, and each vine has kept its hand, its holds and its segments.
 pub spec fn Balcony.is_a_tick_after(self, earlier: Balcony) -> Bool {
   identical(@supports, earlier.supports)
@@ -150,7 +185,8 @@ pub fn Balcony.remove(edit self, id: Int) {
 
 // The support gets a new id, which makes it the newest.
 pub fn Balcony.refit(edit self, id: Int, material: Material) {
-  require @supports.has(id)
+  proved require @supports.has(id)
+  claim @refitted_only(id, material, old self) and @handed_over_only(id, old self)
 
   var supports = copy @supports
   supports[@next_support_id] = Support { ..@supports[id], material }

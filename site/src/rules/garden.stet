@@ -60,6 +60,9 @@ pub type Garden {
   // allow(slow-guard): With six pots, it's settled by the seventh vine.
   claim @balcony.is_well_planted()
   claim @balcony.supports.size <= most_supports
+  // At most three of the standing supports were placed or refitted today, and the next will count.
+  claim @balcony.supports.count((id, _) => id >= @first_id_today) <= 3
+  claim @first_id_today <= @balcony.next_support_id
   // No vine is kept waiting for more than a day.
   claim every pot in 0..pot_count { @grows_again_at[pot] <= @clock + ticks_per_day }
   claim every pot in 0..pot_count { @promised_until[pot] <= @clock + ticks_per_day }
@@ -154,6 +157,8 @@ pub fn Garden.place(edit self, support: Support) {
       or (old @balcony.supports).size >= 60
       or support.length() < 12.0)
 
+  claim if succeeds { @supports_left() == old @supports_left() - 1 }
+
   // A support holds back only the vines whose rings it meets.
   claim every vine in @balcony.vines {
     sweep.current_ring_meets(vine, support, @balcony.supports)
@@ -214,6 +219,45 @@ pub fn Garden.remove(edit self, support_id: Int) {
 
 // Returns false if there's nothing to change.
 pub fn Garden.refit(edit self, support_id: Int, material: Material) -> Bool {
+  spec before = old @balcony
+  spec is_change = before.supports.get(support_id) is some(was) and was.material != material
+  spec is_todays = support_id >= old @first_id_today
+  spec is_allowed = is_change
+    and not old @is_over()
+    and (is_todays or old @supports_left() > 0)
+    and (material == :cane or not (before.supports[support_id].length().round() > 80.0))
+  claim if succeeds { result == is_change } else { is_change }
+  claim identical(self, Garden { ..old self, balcony: @balcony, grows_again_at: @grows_again_at })
+  claim if succeeds and result {
+    is_allowed
+      and @balcony.refitted_only(support_id, material, before)
+      and @balcony.handed_over_only(support_id, before)
+      and @supports_left() == old @supports_left() - (if is_todays { 0 } else { 1 })
+  } else {
+    identical(self, old self)
+  }
+
+  // Nothing else stops a refit, unless a vine is on the support or is waiting for a hold.
+  claim if fails and is_allowed {
+    any vine in before.vines { vine.is_on(support_id) or @is_waiting(vine.pot) }
+  }
+
+  // No vine comes off the support, or loses the hold that it's climbing on from.
+  claim if succeeds and result {
+    every v, was in before.vines {
+      now = @balcony.vines[v]
+      if was.is_on(support_id) {
+        now.is_on(before.next_support_id) and now.anchor() == was.anchor()
+      }
+    }
+  }
+
+  // No vine begins or ceases to wait, and no wait is drawn out past its promise.
+  claim every pot in 0..pot_count {
+    @is_waiting(pot) == old @is_waiting(pot)
+      and @grows_again_at[pot] <= max((old @grows_again_at)[pot], @promised_until[pot])
+  }
+
   support = @balcony.supports.get(support_id) else return false
   if support.material == material { return false }
   if @is_over() { fail Refusal.season_over }
@@ -298,6 +342,9 @@ pub fn Garden.grow(edit self) {
   claim @age == min(old @age + 1, calendar.season_end)
   claim identical(@shadow, old @shadow) and identical(@past_years, old @past_years)
   claim identical(@plan, old @plan)
+
+  // Today's supports stay today's until the morning.
+  claim calendar.is_morning(@age) or @first_id_today == old @first_id_today
 
   // A dry vine doesn't grow.
   claim every v, was in old @balcony.vines {

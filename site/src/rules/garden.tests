@@ -232,3 +232,10 @@ test "a saved garden is refused if a vine would wait for more than a day" {
   saved = json.encode(Garden(1)).replace(`"grows_again_at":[0,`, `"grows_again_at":[` + "{ticks},")
   expect (json.try_decode<Garden>(saved) is not none) == opens
 }
+
+test "a saved garden is refused if more than three of its supports are today's" {
+  (first_id, opens) = each((3, true), (2, false), (6, true), (7, false))
+  saved = json.encode(with_stack(tall(:cane, 0), 4))
+  edited = saved.replace(`"first_id_today":6`, `"first_id_today":` + "{first_id}")
+  expect (json.try_decode<Garden>(edited) is not none) == opens
+}
