@@ -7,14 +7,13 @@ import ./rules/support { Material, Support }
 pub const canvas = css("#balcony")
 
 pub fn open_game(garden: Garden = Garden(1), on_phone: Bool = false) -> BrowserTab {
-  tab = open_blank_tab()
-  if on_phone {
-    tab.add_touch_screen()
-    tab.resize(360, 740)
-  } else {
-    tab.resize(1280, 800)
-  }
+  open_in_window(garden, if on_phone { (360, 740) } else { (1280, 800) }, by_touch: on_phone)
+}
 
+pub fn open_in_window(garden: Garden, size: (Int, Int), by_touch: Bool = false) -> BrowserTab {
+  tab = open_blank_tab()
+  if by_touch { tab.add_touch_screen() }
+  tab.resize(size.0, size.1)
   tab.set_frame_rate(4)
   tab.store(:local, "garden", json.encode(garden))
   tab.visit("/")
@@ -105,6 +104,35 @@ pub fn drag(tab: BrowserTab, from: (Int, Int), to: (Int, Int)) {
 }
 
 pub fn click_at(tab: BrowserTab, place: (Int, Int)) { drag(tab, place, place) }
+
+// A pixel is counted from the window's top left corner, however the page is scrolled.
+pub fn middle_of(tab: BrowserTab, target: Str) -> Point {
+  box = tab.bounding_box(target)
+  Point(box.x + box.width / 2.0, box.y + box.height / 2.0)
+}
+
+// Presses whatever is at this pixel.
+pub fn press_pixel(tab: BrowserTab, pixel: Point, by_touch: Bool = false) {
+  page = tab.bounding_box(css("html"))
+  (x, y) = (pixel.x - page.x, pixel.y - page.y)
+  if by_touch { return tab.finger_down(css("html"), x, y) }
+  tab.point_at(css("html"), x, y)
+  tab.pointer_down()
+}
+
+pub fn lift(tab: BrowserTab, by_touch: Bool = false) {
+  if by_touch { tab.finger_up() } else { tab.pointer_up() }
+}
+
+pub fn click_pixel(tab: BrowserTab, pixel: Point, by_touch: Bool = false) {
+  press_pixel(tab, pixel, by_touch: by_touch)
+  lift(tab, by_touch: by_touch)
+}
+
+pub fn scroll_to_end(tab: BrowserTab) {
+  tab.scroll_by(css("h1"), 0.0, 5000.0)
+  wait(500ms)
+}
 
 // The red, green and blue that the next frame has there.
 pub fn color_at(tab: BrowserTab, place: (Int, Int)) -> (Int, Int, Int) {
