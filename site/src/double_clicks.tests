@@ -1,9 +1,12 @@
 // A double click whose first half takes a button away, so that its second lands on the wall.
+import json
+import random
 import test_tabs { BrowserTab, css, wait }
 import ./helpers {
-  allowance, click_at, click_pixel, date, middle_of, open_in_window, played_for, saved_garden,
-  scroll_to_end,
+  allowance, click_at, click_pixel, date, drag, lift, middle_of, open_in_window, place_at_pixel,
+  played_for, press_pixel, saved_garden, scroll_to_end, slide_to_pixel,
 }
+import ./rules/garden { Garden, with_stack }
 import ./rules/point { Point }
 import ./rules/support { Support }
 
@@ -52,4 +55,57 @@ test "a double tap on Sow sows the year, and neither cuts nor refits" {
   click_pixel(tab, sow, by_touch: true)
   expect date(tab) == "Year 2 · Day 1 of 10" and allowance(tab) == "3 of 3 left today"
   expect trellis(tab) == before and before.size == 17
+}
+
+// The kinds of thing that lie over the wall, or just above it.
+type Other = close_button | behind_dialog | menu_item | question | notice | button | plain_text
+
+// Brings one up, and gives the element to click and the pixel to click it at.
+fn bring_up(tab: BrowserTab, other: Other) -> (Text, Point) {
+  match other {
+    :close_button | :behind_dialog => tab.click("Almanac")
+    :menu_item => tab.click("More")
+    :question => for step in ["More", "Start a new balcony"] { tab.click(step) }
+    :notice => drag(tab, (60, 140), (60, 148))
+    :button | :plain_text => {}
+  }
+
+  wait(500ms)
+  target: Text = match other {
+    :close_button => "Close"
+    :behind_dialog => return (css("dialog"), Point(300.0, 130.0))
+    :menu_item => css("[role=menuitem]:first-child")
+    :question => "Cancel"
+    :notice => css(".toast button")
+    :button => "Fast"
+    :plain_text => css(".seed-total")
+  }
+
+  (target, middle_of(tab, target))
+}
+
+test "with any tool, the wall ignores just the presses that closely follow a click elsewhere" {
+  set_time_limit(5m)
+  (other, by_touch) = (each(Other.all), each(false, true))
+  tab = open_in_window(Garden(1), (800, 680), by_touch: by_touch)
+  var tools = ["2", "4", "5"], rng = random.new(Int(other))
+  rng.shuffle(edit tools)
+  for turn, (pause, pixels) in [(0, 28), (150, 29), (490, 29), (510, 28), (150, 31)] {
+    tab.press("2")
+    (target, first) = bring_up(tab, other)
+
+    // The second press is a drag along a pole, which any of the tools would make something of.
+    from = first.plus(Point(0.0, F64(pixels)))
+    to = from.minus(Point(80.0, 0.0))
+    pole = Support(:pole, place_at_pixel(tab, from), place_at_pixel(tab, to))
+    tab.store(:local, "garden", json.encode(with_stack(pole, 1)))
+    tab.press(tools[turn % 3])
+    click_pixel(tab, first, by_touch: by_touch, on: target)
+    wait(Duration.from_ms(pause))
+    press_pixel(tab, from, by_touch: by_touch)
+    wait(600ms)
+    slide_to_pixel(tab, to, by_touch: by_touch)
+    lift(tab, by_touch: by_touch)
+    expect (trellis(tab) == [pole]) == (pause < 500 and pixels < 30)
+  }
 }

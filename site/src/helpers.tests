@@ -5,6 +5,7 @@ import ./rules/point { Point }
 import ./rules/support { Material, Support }
 
 pub const canvas = css("#balcony")
+const page = css("html")
 
 pub fn open_game(garden: Garden = Garden(1), on_phone: Bool = false) -> BrowserTab {
   open_in_window(garden, if on_phone { (360, 740) } else { (1280, 800) }, by_touch: on_phone)
@@ -111,21 +112,32 @@ pub fn middle_of(tab: BrowserTab, target: Str) -> Point {
   Point(box.x + box.width / 2.0, box.y + box.height / 2.0)
 }
 
-// Presses whatever is at this pixel.
-pub fn press_pixel(tab: BrowserTab, pixel: Point, by_touch: Bool = false) {
-  page = tab.bounding_box(css("html"))
-  (x, y) = (pixel.x - page.x, pixel.y - page.y)
-  if by_touch { return tab.finger_down(css("html"), x, y) }
-  tab.point_at(css("html"), x, y)
+pub fn place_at_pixel(tab: BrowserTab, pixel: Point) -> Point {
+  box = tab.bounding_box(canvas)
+  scale = box.width / 360.0
+  Point((pixel.x - box.x) / scale - 20.0, 246.0 - (pixel.y - box.y) / scale)
+}
+
+// Presses whatever is at this pixel. Only an open dialog has to be named.
+pub fn press_pixel(tab: BrowserTab, pixel: Point, by_touch: Bool = false, on: Str = page) {
+  box = tab.bounding_box(on)
+  if by_touch { return tab.finger_down(on, pixel.x - box.x, pixel.y - box.y) }
+  tab.point_at(on, pixel.x - box.x, pixel.y - box.y)
   tab.pointer_down()
+}
+
+pub fn slide_to_pixel(tab: BrowserTab, pixel: Point, by_touch: Bool = false) {
+  box = tab.bounding_box(page)
+  (x, y) = (pixel.x - box.x, pixel.y - box.y)
+  if by_touch { tab.finger_move(page, x, y) } else { tab.point_at(page, x, y) }
 }
 
 pub fn lift(tab: BrowserTab, by_touch: Bool = false) {
   if by_touch { tab.finger_up() } else { tab.pointer_up() }
 }
 
-pub fn click_pixel(tab: BrowserTab, pixel: Point, by_touch: Bool = false) {
-  press_pixel(tab, pixel, by_touch: by_touch)
+pub fn click_pixel(tab: BrowserTab, pixel: Point, by_touch: Bool = false, on: Str = page) {
+  press_pixel(tab, pixel, by_touch: by_touch, on: on)
   lift(tab, by_touch: by_touch)
 }
 
