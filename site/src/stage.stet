@@ -5,6 +5,7 @@ import ./picture/frame
 import ./picture/guides { Aim }
 import ./picture/scene { Scene }
 import ./play
+import ./rules/aiming { Click }
 import ./rules/point { Point }
 import ./rules/wall
 import ./tools
@@ -12,9 +13,26 @@ import ./tools
 pub view Stage() {
   // Only the pointer that began a gesture can go on with it.
   var pressed_id: Int? = none
+  var clicks_elsewhere: List<Click> = []
+
+  // A click may take its button away, and leave the wall under the rest of a double click. This
+  // listens for the pointer's lifting, since a browser doesn't make a click of every tap.
+  fn note_clicks_elsewhere(canvas: HTMLCanvasElement) {
+    window.on_pointerup(
+      event => if event.target != canvas {
+        // The event's own stamp isn't on the page's clock in a test.
+        time_ms = window.performance.now()
+        @clicks_elsewhere.retain(click => click.is_recent(time_ms))
+        @clicks_elsewhere.push(Click { pixel: Point(event.client_x, event.client_y), time_ms })
+      },
+      capture: true,
+    )
+  }
 
   fn press(event: PointerEvent) {
     if event.button != 0 or @pressed_id is not none { return }
+    pixel = Point(event.client_x, event.client_y)
+    if @clicks_elsewhere.any(click => click.is_repeated_by(pixel, event.time_stamp)) { return }
     @pressed_id = event.id
     tools.press_by_pointer(place_of(event), event.time_stamp)
   }
@@ -40,7 +58,10 @@ pub view Stage() {
     role="application"
     tabindex="0"
     aria-label="The balcony. Arrow keys aim, and Enter uses the tool."
-    on.mount={await animate(element)}
+    on.mount={
+      note_clicks_elsewhere(element)
+      await animate(element)
+    }
     on.pointerdown={press(event)}
     on.pointermove={if (@pressed_id else event.id) == event.id { tools.point_at(place_of(event)) }}
     on.pointerup={release(event)}
