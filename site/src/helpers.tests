@@ -112,6 +112,11 @@ pub fn middle_of(tab: BrowserTab, target: Str) -> Point {
   Point(box.x + box.width / 2.0, box.y + box.height / 2.0)
 }
 
+pub fn pixel_at(tab: BrowserTab, place: (Int, Int)) -> Point {
+  (box, (x, y)) = (tab.bounding_box(canvas), pixel_of(tab, point_of(place)))
+  Point(box.x + x, box.y + y)
+}
+
 pub fn place_at_pixel(tab: BrowserTab, pixel: Point) -> Point {
   box = tab.bounding_box(canvas)
   scale = box.width / 360.0
