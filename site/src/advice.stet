@@ -13,6 +13,13 @@ const highest_helped = wall.height - 45.0
 pub const for_shears =
   "Click a support to take it down. Whatever held it lets go, and no stem is cut."
 
+const to_begin = "Drag up the wall through a seedling's dotted ring, and watch its tip take hold."
+const before_seeds = "Let the days pass, and lead the vines up. Only flowers above the shadow set seed."
+const after_seeds = "Each golden pod is a seed. A long, slanting path through the sun ripens the most."
+
+// The page keeps room for these. Which takes the most lines depends on where the lines break.
+pub const longest: List<Text> = [for_shears, for_refit(:string), to_begin, before_seeds, after_seeds]
+
 pub fn for_refit(material: Material) -> Text {
   "Click a support to make it a {material.name}. It keeps its ends, and counts as one of today's."
 }
@@ -36,9 +43,7 @@ pub fn for_garden(garden: Garden) -> Text {
     return "Nothing will grow in {wording.pots(dry)} without water."
   }
 
-  if garden.is_untouched() {
-    return "Drag up the wall through a seedling's dotted ring, and watch its tip take hold."
-  }
+  if garden.is_untouched() { return to_begin }
 
   if garden.obstacle() is none and neediest(garden) is some(vine) {
     wanted = if vine.genes.twines() { "a steep pole" } else { "a string" }
@@ -46,11 +51,7 @@ pub fn for_garden(garden: Garden) -> Text {
     return "The {name} in pot {vine.pot + 1} would like {wanted} through its ring."
   }
 
-  if garden.seed_count() == 0 {
-    "Let the days pass, and lead the vines up. Only flowers above the shadow set seed."
-  } else {
-    "Each golden pod is a seed. A long, slanting path through the sun ripens the most."
-  }
+  if garden.seed_count() == 0 { before_seeds } else { after_seeds }
 }
 
 fn neediest(garden: Garden) -> Vine? {

@@ -35,7 +35,10 @@ view Page() {
     <div class="workspace">
       <Stage/>
       <Toolbar/>
-      <Advice/>
+      <div class="advice-room">
+        for words in advice.longest { <span>{words}</span> }
+        <Advice/>
+      </div>
     </div>
     if play.garden.is_over() { <HarvestPanel/> } else { <VineCards/> }
     <dialog.ConfirmDialog/>

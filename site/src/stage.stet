@@ -10,9 +10,12 @@ import ./rules/point { Point }
 import ./rules/wall
 import ./tools
 
+// A press has moved once it has gone farther on the screen than a click may.
+data Press { start: PointerEvent, has_moved: Bool = false }
+
 pub view Stage() {
   // Only the pointer that began a gesture can go on with it.
-  var pressed_id: Int? = none
+  var pressed: Press? = none
   var clicks_elsewhere: List<Click> = []
 
   // A click may take its button away, and leave the wall under the rest of a double click. This
@@ -30,21 +33,30 @@ pub view Stage() {
   }
 
   fn press(event: PointerEvent) {
-    if event.button != 0 or @pressed_id is not none { return }
+    if event.button != 0 or @pressed is not none { return }
     pixel = Point(event.client_x, event.client_y)
     if @clicks_elsewhere.any(click => click.is_repeated_by(pixel, event.time_stamp)) { return }
-    @pressed_id = event.id
+    @pressed = Press { start: event }
     tools.press_by_pointer(place_of(event), event.time_stamp)
   }
 
+  fn follow(event: PointerEvent) {
+    if @pressed is none { return tools.point_at(place_of(event)) }
+    if edit @pressed is some(held) and held.start.id == event.id {
+      tools.point_at(held.follow(event))
+    }
+  }
+
   fn release(event: PointerEvent) {
-    if @pressed_id != event.id { return }
-    @pressed_id = none
-    tools.release(place_of(event), event.time_stamp)
+    edit held = @pressed else return
+    if held.start.id != event.id { return }
+    at = held.follow(event)
+    @pressed = none
+    tools.release(at, event.time_stamp)
   }
 
   fn cancel() {
-    @pressed_id = none
+    @pressed = none
     tools.cancel()
   }
 
@@ -63,10 +75,10 @@ pub view Stage() {
       await animate(element)
     }
     on.pointerdown={press(event)}
-    on.pointermove={if (@pressed_id else event.id) == event.id { tools.point_at(place_of(event)) }}
+    on.pointermove={follow(event)}
     on.pointerup={release(event)}
     on.pointercancel={interrupt()}
-    on.pointerleave={if @pressed_id is none { tools.point_at(none) }}
+    on.pointerleave={if @pressed is none { tools.point_at(none) }}
     on.contextmenu={interrupt()}
     on.keydown={if event.key == "Escape" { cancel() } else { use_key(event) }}
   ></canvas>
@@ -74,6 +86,15 @@ pub view Stage() {
 
 fn place_of(event: PointerEvent) -> Point {
   frame.place_at(event.x / event.width, event.y / event.height)
+}
+
+// The place that a press has come to. Until it has moved, that's on the picture as it lay when the
+// press began, so no scroll or resize can turn a click into a drag.
+fn Press.follow(edit self, event: PointerEvent) -> Point {
+  (dx, dy) = (event.client_x - @start.client_x, event.client_y - @start.client_y)
+  unshifted = place_of(PointerEvent { ..@start, x: @start.x + dx, y: @start.y + dy })
+  if unshifted.distance_to(place_of(@start)) >= tools.click_slop { @has_moved = true }
+  if @has_moved { place_of(event) } else { unshifted }
 }
 
 table arrow_step(key: Str) -> Point? {

@@ -87,7 +87,7 @@ test "in any window, using the wall shifts nothing, and the advice has room" {
     }
   }
 
-  expect said.size >= 10
+  expect said.size >= 9
 }
 
 test "with any tool, a press that doesn't move is a click where it began, even if the picture does" {

@@ -5,6 +5,9 @@
 .allowance { margin: 0 auto 0 0; font-weight: 600; color: #6a5a44; }
 .water { background: #d7edfa; color: #134d70; }
 
+/* Refit has room for its longest name, so nothing moves when the material changes. */
+.refit::after { content: "Refit as string"; display: block; height: 0; visibility: hidden; }
+
 .sample { height: 1.25rem; margin-inline: 0.2rem; border-radius: 3px; rotate: 25deg; }
 .sample-pole { width: 6px; background: #865632; }
 .sample-cane { width: 4px; background: #cba03a; }
@@ -20,7 +23,4 @@
     padding: 0.4rem 0.2rem;
     font-size: 0.9rem;
   }
-
-  /* Refit has room for its longest name, so no tool moves when the material changes. */
-  .tools button:last-child { flex-basis: 6.5rem; }
 }

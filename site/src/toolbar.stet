@@ -41,7 +41,7 @@ pub view Toolbar() {
         on.click={tools.choose(:refit)}
       >
         <Icon name={icons.wrench}/>
-        "Refit as {tools.last_material.name}"
+        <span class="refit">"Refit as {tools.last_material.name}"</span>
       </button>
     </div>
     <p class="allowance">"{@left} of {supports_per_day} left today"</p>

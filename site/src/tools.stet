@@ -6,7 +6,7 @@ import ./rules/point { Point }
 import ./rules/support { Material, Support }
 
 // A press that moves fewer centimeters than this is a click.
-const click_slop = 5.0
+pub const click_slop = 5.0
 
 pub type Tool = build(Material) | shears | refit
 
