@@ -148,6 +148,46 @@ test "wherever a vine has got to, a refit leaves its stem still, and it climbs o
   expect refusals == 0 or to.radius < from.radius
 }
 
+// In the second year, the snake gourd in pot 6 has climbed the newest support, which is a pole.
+fn gourd_on_a_pole() -> Garden {
+  var garden = played_for(10)
+  garden.replant()
+  expect garden.refit(id_with_foot(garden, Point(288.0, 24.0)), :pole)
+  grow_days(edit garden, 3)
+  garden
+}
+
+fn id_with_foot(garden: Garden, foot: Point) -> Int {
+  supports = garden.balcony.supports
+  supports.keys().first_where(id => supports[id].foot == foot) else panic("no such support")
+}
+
+fn five_seconds_later(take garden: Garden) -> Garden {
+  for _ in 0..300 { garden.sway() }
+
+  garden
+}
+
+fn hold_count(garden: Garden, pot: Int) -> Int {
+  garden.balcony.vines[pot].joints.count(joint => joint.hold is not none)
+}
+
+test "a pole can't become a string that the snake gourd's stem would fall away from" {
+  var garden = gourd_on_a_pole()
+  before = garden
+  expect garden.refit(newest(garden), :string) fails Refusal.held_too_loosely(5)
+  expect garden == before and garden.supports_left() == 3
+}
+
+test "the same pole can become a cane, where some holds let go but the stem stays put" {
+  before = gourd_on_a_pole()
+  var garden = copy before
+  expect garden.refit(newest(garden), :cane)
+  expect garden.supports_left() == 2 and hold_count(garden, 5) < hold_count(before, 5)
+  expect five_seconds_later(garden).balcony.vines[5].joints.map(joint => joint.at)
+    == five_seconds_later(before).balcony.vines[5].joints.map(joint => joint.at)
+}
+
 fn upright(material: Material, x: F64) -> Support {
   Support(material, Point(x, 10.0), Point(x, 85.0))
 }
@@ -298,9 +338,7 @@ test "a seedling takes a refitted string within the day, wherever its tip had ci
   set_time_limit(120s)
   var morning = played_for(10)
   morning.replant()
-  pole = morning.balcony.supports.keys()
-      .first_where(id => morning.balcony.supports[id].foot == Point(232.0, 10.0))
-    else panic("no pole")
+  pole = id_with_foot(morning, Point(232.0, 10.0))
   for _ in 0..17 {
     var garden = copy morning
     expect garden.refit(pole, :string)
