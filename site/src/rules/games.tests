@@ -17,7 +17,7 @@ fn length_at(vine: Vine, index: Int) -> F64 {
 }
 
 // A support starts at a tip, since one that's placed anywhere would seldom be found.
-fn offer(garden: Garden, edit rng: Rng) -> Support {
+pub fn offer(garden: Garden, edit rng: Rng) -> Support {
   vines = garden.balcony.vines
   tip = wall.nearest_fixing(vines[rng.below(vines.size)].tip().at)
   end = tip.plus(Point(F64(rng.below(100) - 50), F64(rng.below(110) - 40)))

@@ -1,12 +1,14 @@
 import json
-import random
+import random { Rng }
 import ../helpers { played_for }
-import ./balcony { Seed }
+import ./balcony { Balcony, Seed }
+import ./games { offer }
 import ./garden { Garden, Refusal, grow_days, sown_with, tall, with_stack, with_trellis }
 import ./genes { Family, Genes, Grip }
 import ./growth
 import ./point { Point }
 import ./support { Material, Support }
+import ./wall { Pot }
 
 fn newest(garden: Garden) -> Int {
   garden.balcony.supports.keys().max() else panic("a bare wall")
@@ -168,8 +170,8 @@ fn five_seconds_later(take garden: Garden) -> Garden {
   garden
 }
 
-fn hold_count(garden: Garden, pot: Int) -> Int {
-  garden.balcony.vines[pot].joints.count(joint => joint.hold is not none)
+fn hold_count(garden: Garden, index: Int) -> Int {
+  garden.balcony.vines[index].joints.count(joint => joint.hold is not none)
 }
 
 test "a pole can't become a string that the snake gourd's stem would fall away from" {
@@ -186,6 +188,72 @@ test "the same pole can become a cane, where some holds let go but the stem stay
   expect garden.supports_left() == 2 and hold_count(garden, 5) < hold_count(before, 5)
   expect five_seconds_later(garden).balcony.vines[5].joints.map(joint => joint.at)
     == five_seconds_later(before).balcony.vines[5].joints.map(joint => joint.at)
+}
+
+// Where a stem lies at each tick of the next five seconds, from its root to this joint.
+fn course(take balcony: Balcony, index: Int, last: Int, clock: Int) -> List<List<Point>> {
+  List.filled_by(300, tick => {
+    growth.advance(edit balcony, index, clock + tick + 1, false)
+    balcony.vines[index].joints[..last + 1].map(joint => joint.at)
+  })
+}
+
+// The pots whose vines would be the worse for a refit. It's forced through, and watched.
+fn harmed_by(garden: Garden, id: Int, material: Material) -> List<Pot> {
+  var forced = copy garden.balcony, harmed = List<Pot>()
+  forced.refit(id, material)
+  for index, was in garden.balcony.vines {
+    if not was.is_on(id) { continue }
+    (now, last) = (forced.vines[index], was.anchor())
+    if not now.is_on(garden.balcony.next_support_id)
+        or now.joints[last].hold is none
+        or course(forced, index, last, garden.clock)
+          != course(garden.balcony, index, last, garden.clock) {
+      harmed.push(was.pot)
+    }
+  }
+
+  harmed
+}
+
+// Three vines that can grip anything, after some days of cuts and neglect that leave them slack.
+fn any_morning(edit rng: Rng) -> Garden {
+  var garden = sown_with([Pot(1), Pot(2), Pot(4)].map(pot => Seed {
+    pot,
+    genes: Genes { family: Family.all[rng.below(6)], reach: 20 + rng.below(37), grip: 7 },
+  }))
+
+  for _ in 0..=rng.below(9) {
+    for _ in 0..rng.below(4) {
+      garden.place(offer(garden, edit rng)) catch :too_short {}
+    }
+
+    if rng.chance(0.3) { garden.remove(rng.below(garden.balcony.next_support_id + 1)) }
+    grow_days(edit garden, 1)
+  }
+
+  garden
+}
+
+test "in any garden, a refit is refused as too thin just if a stem would come off or lie otherwise" {
+  set_time_limit(120s)
+  var rng = random.new(each(0..4)), refused = 0, loosened = 0
+  for _ in 0..40 {
+    garden = any_morning(edit rng)
+    for id, support in garden.balcony.supports {
+      for material in Material.all {
+        if material == support.material or support.is_too_long_for(material) { continue }
+        var tried = copy garden
+        harmed = harmed_by(garden, id, material)
+        expect refusal_of(edit tried, id, material)
+          == harmed.first().map(pot => Refusal.held_too_loosely(pot))
+        if not harmed.is_empty() { refused += 1 }
+        if any v in 0..3 { hold_count(tried, v) < hold_count(garden, v) } { loosened += 1 }
+      }
+    }
+  }
+
+  expect refused > 10 and loosened > 10
 }
 
 fn upright(material: Material, x: F64) -> Support {
