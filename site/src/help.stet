@@ -18,7 +18,7 @@ pub view Help() {
     </dd>
     <dt>"Refit what's the wrong material"</dt>
     <dd>
-      "Choose Pole, Cane or String, then Refit, and click a support to change it. It keeps its ends, and uses one of today's three unless it was today's already. Over 80 cm, it can only be a cane. A vine that's on it climbs on, so a refit is refused if that vine couldn't keep hold, or if a green ring's tip would miss."
+      "Choose Pole, Cane or String, then Refit, and click a support to change it. It keeps its ends, and uses one of today's three unless it was today's already. Over 80 cm, it can only be a cane. A vine that's on it climbs on, so a refit is refused if that vine couldn't keep hold, if its stem would sag, or if a green ring's tip would miss."
     </dd>
     <dt>"Water them"</dt>
     <dd>"Click a pot to fill it for three days. A dry vine waits, and doesn't die."</dd>

@@ -4,7 +4,8 @@ import ./helpers {
   advice, allowance, canvas, click_at, color_at, drag, move_to, open_game, played_for, saved_garden,
   touch_at,
 }
-import ./rules/garden { Garden, with_stack }
+import ./rules/aiming
+import ./rules/garden { Garden, grow_days, with_stack }
 import ./rules/point { Point }
 import ./rules/support { Material, Support }
 
@@ -179,6 +180,21 @@ test "a refit that would lose a vine its hold, or a tip its promise, names the p
   expect tab.is_visible(
     "The vine in pot 1 would slip off something so thin. Try again once it has climbed on."
   )
+}
+
+test "a pole that a snake gourd would fall away from stays a pole, though it can be a cane" {
+  set_time_limit(120s)
+  var garden = second_year()
+  expect garden.refit(aiming.support_at(Point(294.0, 62.0), garden.balcony.supports) else -1, :pole)
+  grow_days(edit garden, 3)
+  tab = open_game(garden: garden)
+  expect_no_change(tab, () => refit(tab, :string, (294, 62)))
+  expect tab.has_text(css(".toast"), "The vine in pot 6 would slip off something so thin.")
+  expect newest(tab) == between(:pole, (288, 24), (300, 100))
+    and allowance(tab) == "3 of 3 left today"
+  refit(tab, :cane, (294, 62))
+  expect newest(tab) == between(:cane, (288, 24), (300, 100))
+    and allowance(tab) == "2 of 3 left today"
 }
 
 fn one_pole() -> Garden { with_stack(between(:pole, (60, 100), (60, 170)), 1) }

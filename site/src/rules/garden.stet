@@ -11,6 +11,7 @@ import ./growth
 import ./harvest { Spare }
 import ./plan { Move, Objection, Plan, Tin }
 import ./point { Point }
+import ./posture
 import ./shadow { Shadow }
 import ./support { Material, Support }
 import ./sweep
@@ -264,14 +265,15 @@ pub fn Garden.refit(edit self, support_id: Int, material: Material) -> Bool {
   if support_id < @first_id_today and @supports_left() <= 0 { fail Refusal.none_left_today }
   if support.is_too_long_for(material) { fail Refusal.too_long }
 
-  // It's tried on a copy, since a refit mustn't put a vine off its support.
+  // It's tried on a copy, since a refit mustn't put a vine off its support, or let its stem sag.
   var refitted = copy @balcony
   refitted.refit(support_id, material)
   for index, was in @balcony.vines {
     if not was.is_on(support_id) { continue }
     if not was.genes.suits(material) { fail Refusal.cannot_grip(was.pot) }
     now = refitted.vines[index]
-    if not now.is_on(@balcony.next_support_id) or now.anchor() != was.anchor() {
+    stays_on = now.is_on(@balcony.next_support_id) and now.anchor() == was.anchor()
+    if not stays_on or not posture.will_lie_the_same(was, now) {
       fail Refusal.held_too_loosely(was.pot)
     }
   }

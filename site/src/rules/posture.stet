@@ -18,7 +18,8 @@ const rounding_margin = 1e-9
 // A tip that's following a support keeps still, and any other circles.
 pub fn next_pose(vine: Vine, clock: Int, is_following: Bool) -> List<Point> {
   var pose = vine.joints.map(joint => joint.at)
-  sag_long_spans(edit pose, vine)
+  for (first, last) in ropes(vine) { sag(edit pose[first..last + 1]) }
+
   if not is_following {
     droop(edit pose, vine)
     circle(edit pose, vine, clock)
@@ -27,14 +28,32 @@ pub fn next_pose(vine: Vine, clock: Int, is_following: Bool) -> List<Point> {
   pose
 }
 
+// Whether a stem that has let go of some holds will go on lying as it would have with them, up to
+// its last. Only ropes move there, so each that has come or gone has to be one that keeps still.
+pub fn will_lie_the_same(was: Vine, now: Vine) -> Bool {
+  (before, after) = (ropes(was), ropes(now))
+  changed = (before + after).filter(rope => before.has(rope) != after.has(rope))
+  changed.all(((first, last)) => is_at_rest(was.joints[first..last + 1].map(joint => joint.at)))
+}
+
+// A rope moves by its own shape alone, so one that keeps still for a tick does so for good.
+fn is_at_rest(rope: List<Point>) -> Bool {
+  var next = copy rope
+  sag(edit next)
+  next == rope
+}
+
 // A stem is stiff for as far as it can reach. Between holds that are farther apart, it's a rope.
-fn sag_long_spans(edit pose: [Point], vine: Vine) {
-  var last_hold = 0
+// This gives the joints at the two ends of each.
+fn ropes(vine: Vine) -> List<(Int, Int)> {
+  var found = List<(Int, Int)>(), last_hold = 0
   for index, joint in vine.joints {
     if joint.hold is none { continue }
-    if index - last_hold > shoot.longest(vine.genes) { sag(edit pose[last_hold..index + 1]) }
+    if index - last_hold > shoot.longest(vine.genes) { found.push((last_hold, index)) }
     last_hold = index
   }
+
+  found
 }
 
 // Lets a rope belly out a little further, unless it's already taut. It's laid out from each end in

@@ -4,7 +4,7 @@ import ../helpers { played_for }
 import ./balcony { Balcony, Seed }
 import ./games { offer }
 import ./garden { Garden, Refusal, grow_days, sown_with, tall, with_stack, with_trellis }
-import ./genes { Family, Genes, Grip }
+import ./genes { Family, Genes, Grip, Reach }
 import ./growth
 import ./point { Point }
 import ./support { Material, Support }
@@ -76,8 +76,14 @@ test "a support that's over 80 cm, to the nearest centimeter, can only be a cane
 const top = 100.0
 
 // One vine in the second pot, which has caught support 0 and then grown for this many ticks.
-fn climbing(family: Family, grip: Grip, material: Material, ticks: Int) -> Garden {
-  var garden = sown_with([Seed { pot: 1, genes: Genes { family, reach: 30, grip } }])
+fn climbing(
+  family: Family,
+  grip: Grip,
+  material: Material,
+  ticks: Int,
+  reach: Reach = 30,
+) -> Garden {
+  var garden = sown_with([Seed { pot: 1, genes: Genes { family, reach, grip } }])
   garden.place(Support(material, Point(85.0, 22.0), Point(90.0, top)))
   garden.pour(1)
   while garden.balcony.vines[0].tip().hold is none { garden.sway() }
@@ -116,7 +122,8 @@ test "wherever a vine has got to, a refit leaves its stem still, and it climbs o
   (family, from, to) =
     (each(Family.runner_bean, Family.sweet_pea), each(Material.all), each(Material.all))
   if from == to { return }
-  var before = climbing(family, 7, from, 0), tries = 0, refusals = 0
+  reach = each(Reach(30), Reach(56))
+  var before = climbing(family, 7, from, 0, reach: reach), tries = 0, refusals = 0
   while growth.activity(before.balcony.vines[0], before.balcony.supports) is :climbing(_) {
     var garden = copy before
     was = garden.balcony.vines[0]
@@ -124,9 +131,7 @@ test "wherever a vine has got to, a refit leaves its stem still, and it climbs o
 
     tries += 1
     _ = garden.refit(0, to) catch :held_too_loosely(_) {
-      expect not Support { ..garden.balcony.supports[0], material: to }.touches(
-        was.joints[was.anchor()].at
-      )
+      expect harmed_by(garden, 0, to) == [1]
       refusals += 1
       continue
     }
@@ -146,7 +151,11 @@ test "wherever a vine has got to, a refit leaves its stem still, and it climbs o
     expect vine.joints[vine.anchor()].at.y > top - 2.0
   }
 
-  expect tries > 20 and refusals < tries
+  // Such a sweet pea would lose its lowest holds, and can't reach from its pot to the others.
+  always_sags = family == :sweet_pea
+    and to.radius < from.radius
+    and (reach == 30 or (from == :pole and to == :string))
+  expect tries > 20 and (refusals == tries) == always_sags
   expect refusals == 0 or to.radius < from.radius
 }
 
