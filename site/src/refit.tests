@@ -197,6 +197,20 @@ test "a pole that a snake gourd would fall away from stays a pole, though it can
     and allowance(tab) == "2 of 3 left today"
 }
 
+test "a vine that has climbed on from its one hold blocks a refit, and nobody is told to wait" {
+  set_time_limit(120s)
+  var garden = Garden(1)
+  for _ in 0..60 { garden.sway() }
+
+  garden.place(between(:pole, (37, 10), (37, 46)))
+  garden.place(between(:pole, (37, 46), (37, 121)))
+  grow_days(edit garden, each(2, 7))
+  expect garden.balcony.vines[0].joints.count(joint => joint.holds(2)) == 1
+  tab = open_game(garden: garden)
+  expect_no_change(tab, () => refit(tab, :cane, (37, 28)))
+  expect tab.is_visible("The vine in pot 1 would slip off something so thin.") and notices(tab) == 1
+}
+
 fn one_pole() -> Garden { with_stack(between(:pole, (60, 100), (60, 170)), 1) }
 
 test "Refit names the last material, even after the shears, and marks its support in blue" {
