@@ -226,7 +226,7 @@ fn harmed_by(garden: Garden, id: Int, material: Material) -> List<Pot> {
 }
 
 // Three vines that can grip anything, after some days of cuts and neglect that leave them slack.
-fn any_morning(edit rng: Rng) -> Garden {
+pub fn any_morning(edit rng: Rng) -> Garden {
   var garden = sown_with([Pot(1), Pot(2), Pot(4)].map(pot => Seed {
     pot,
     genes: Genes { family: Family.all[rng.below(6)], reach: 20 + rng.below(37), grip: 7 },
@@ -349,7 +349,7 @@ fn model_refusal(wall: [Standing], place: Int, material: Material, day: Int) -> 
   if material != :cane and support.head.y - support.foot.y >= 80.5 { :too_long } else { none }
 }
 
-fn refusal_of(edit garden: Garden, id: Int, material: Material) -> Refusal? {
+pub fn refusal_of(edit garden: Garden, id: Int, material: Material) -> Refusal? {
   _ = garden.refit(id, material) catch refusal { return refusal }
   none
 }
