@@ -177,9 +177,7 @@ test "a refit that would lose a vine its hold, or a tip its promise, names the p
   expect_no_change(tab, () => click_at(tab, (26, 60)))
   expect tab.is_visible("The vine in pot 1 is on that, and can't grip the new material.")
   expect_no_change(tab, () => refit(tab, :cane, (26, 60)))
-  expect tab.is_visible(
-    "The vine in pot 1 would slip off something so thin. Try again once it has climbed on."
-  )
+  expect tab.is_visible("The vine in pot 1 would slip off something so thin.")
 }
 
 test "a pole that a snake gourd would fall away from stays a pole, though it can be a cane" {
@@ -189,7 +187,7 @@ test "a pole that a snake gourd would fall away from stays a pole, though it can
   grow_days(edit garden, 3)
   tab = open_game(garden: garden)
   expect_no_change(tab, () => refit(tab, :string, (294, 62)))
-  expect tab.has_text(css(".toast"), "The vine in pot 6 would slip off something so thin.")
+  expect tab.is_visible("The vine in pot 6 would slip off something so thin.")
   expect newest(tab) == between(:pole, (288, 24), (300, 100))
     and allowance(tab) == "3 of 3 left today"
   refit(tab, :cane, (294, 62))

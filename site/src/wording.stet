@@ -20,7 +20,7 @@ pub table refusal(reason: Refusal) -> Text {
   :too_short             => "That's too short to climb. Drag a little farther."
   :too_long              => "That's too long for a pole or a string. Over 80 cm, it can only be a cane."
   :cannot_grip(pot)      => "The vine in pot {pot + 1} is on that, and can't grip the new material."
-  :held_too_loosely(pot) => "The vine in pot {pot + 1} would slip off something so thin. Try again once it has climbed on."
+  :held_too_loosely(pot) => "The vine in pot {pot + 1} would slip off something so thin."
   :promised(pot)         => "The tip in pot {pot + 1} has been promised a hold, and would miss it."
 }
 
