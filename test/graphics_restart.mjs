@@ -110,12 +110,13 @@ function expectAlike(seen, right, when) {
 }
 
 // Returns most of a second after the browser can draw again.
-async function restartGraphics() {
+async function restartGraphics(meanwhile = async () => {}) {
   await inPage(() => {
     const canvas = document.querySelector("#balcony");
     window.restored = new Promise(resolve => canvas.addEventListener("contextrestored", resolve));
   });
   await send("Browser.crashGpuProcess");
+  await meanwhile();
   await inPage(() => window.restored.then(() => new Promise(resolve => setTimeout(resolve, 900))));
 }
 
@@ -132,7 +133,7 @@ async function expectAsIfReloaded(when) {
   expectAlike(seen, await look(), when);
 }
 
-try {
+async function restartBetweenDays() {
   const save = playedFor(5);
   await open(save);
   const before = await look();
@@ -142,6 +143,43 @@ try {
   await pressGrow();
   await untilMorning();
   await expectAsIfReloaded("On the next morning");
+}
+
+// Whatever the page is doing, it has to keep nothing that a restart wipes.
+const otherMoments = {
+  "Twice running": async () => {
+    await restartGraphics();
+    await restartGraphics();
+  },
+  "At night": async () => {
+    await pressGrow();
+    await until(() => document.querySelector("progress").value % 420 > 310);
+    await restartGraphics();
+    await untilMorning();
+  },
+  "As the window is resized": () => restartGraphics(() => {
+    const size = { width: 500, height: 600, deviceScaleFactor: 1, mobile: false };
+    return send("Emulation.setDeviceMetricsOverride", size, sessionId);
+  }),
+  "Behind another tab": async () => {
+    await send("Target.createTarget", { url: "about:blank" });
+    await until(() => document.hidden);
+    await restartGraphics(async () => {
+      await sleep(1000);
+      await send("Target.activateTarget", { targetId });
+    });
+  },
+};
+
+try {
+  const save = playedFor(2);
+  for (const [moment, restart] of Object.entries(otherMoments)) {
+    await open(save);
+    await restart();
+    await expectAsIfReloaded(moment);
+  }
+
+  await restartBetweenDays();
 } finally {
   send("Browser.close");
   await once(chromium, "exit");
