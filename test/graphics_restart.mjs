@@ -12,8 +12,8 @@ import { setTimeout as sleep } from "node:timers/promises";
 
 const { SITE, PORT, SKIP_FILE, CHROME, CHROME_PATH } = process.env;
 
-// Between two looks the tips, bees and birds move, and change up to this share of the picture.
-const mostMoving = 0.03;
+// A sparkle isn't saved, so this share of the picture may differ after a reload.
+const sparkleShare = 0.005;
 
 function skip(reason) {
   fs.writeFileSync(SKIP_FILE, reason);
@@ -41,13 +41,13 @@ const program = [CHROME_PATH, CHROME, "chromium", "chromium-browser", "google-ch
   .find(name => name && !spawnSync(name, ["--version"]).error) ?? skip("There's no Chromium.");
 const profile = fs.mkdtempSync(path.join(os.tmpdir(), "climbers-"));
 const chromium = spawn(program, [
-  "--headless", "--remote-debugging-pipe", `--user-data-dir=${profile}`, "--window-size=700,600",
+  "--headless", "--remote-debugging-pipe", `--user-data-dir=${profile}`,
   // These have a GPU draw the canvases, though it's one that's made of software.
   "--use-angle=swiftshader", "--enable-unsafe-swiftshader", "--ignore-gpu-blocklist",
   "--enable-gpu-rasterization", "--disable-gpu-process-crash-limit",
   ...(process.getuid() === 0 ? ["--no-sandbox"] : []),
 ], { stdio: ["ignore", "ignore", "ignore", "pipe", "pipe"] });
-setTimeout(() => assert.fail("Chromium has stopped answering."), 180_000).unref();
+setTimeout(() => assert.fail("Chromium has stopped answering."), 300_000).unref();
 
 const waiting = new Map();
 let lastId = 0, unread = "";
@@ -68,6 +68,20 @@ async function send(method, params = {}, sessionId = undefined) {
 const { targetId } = await send("Target.createTarget", { url: "about:blank" });
 const { sessionId } = await send("Target.attachToTarget", { targetId, flatten: true });
 
+// The game's time only passes while `isTimePassing` is set, so that two looks can be compared.
+await send("Page.enable", {}, sessionId);
+await send("Page.addScriptToEvaluateOnNewDocument", { source: `{
+  const request = requestAnimationFrame;
+  let time = 0;
+  requestAnimationFrame = draw => request(now => draw(window.isTimePassing ? time = now : time));
+}` }, sessionId);
+
+// A small picture is quick to draw in software.
+function resize(width) {
+  const size = { width, height: 600, deviceScaleFactor: 1, mobile: false };
+  return send("Emulation.setDeviceMetricsOverride", size, sessionId);
+}
+
 async function inPage(code, ...values) {
   const expression = `(${code})(...${JSON.stringify(values)})`;
   const options = { expression, awaitPromise: true, returnByValue: true };
@@ -82,7 +96,9 @@ async function until(condition) {
 
 async function reload() {
   await send("Page.navigate", { url: `http://127.0.0.1:${PORT}/` }, sessionId);
-  await until(() => document.querySelector("#balcony")?.width > 300);
+
+  // The first frame gives the canvas its size.
+  await until(() => document.querySelector("#balcony[width]") !== null);
 }
 
 // The last page may save as it's left, so the garden is stored from one that's only the icon.
@@ -106,7 +122,7 @@ function look() {
 function expectAlike(seen, right, when) {
   const differ = (a, b) => [0, 8, 16, 24].some(n => Math.abs((a >> n & 255) - (b >> n & 255)) > 16);
   const share = seen.filter((pixel, i) => differ(pixel, right[i])).length / right.length;
-  assert.ok(share <= mostMoving, `${when}, ${Math.round(share * 100)}% of the picture is wrong.`);
+  assert.ok(share <= sparkleShare, `${when}, ${Math.round(share * 100)}% of the picture is wrong.`);
 }
 
 // Returns most of a second after the browser can draw again.
@@ -120,14 +136,21 @@ async function restartGraphics(meanwhile = async () => {}) {
   await inPage(() => window.restored.then(() => new Promise(resolve => setTimeout(resolve, 900))));
 }
 
-const pressGrow = () => inPage(() => document.querySelector(".daybar .primary").click());
-const untilMorning = () => until(() => document.body.innerText.includes("Grow a day"));
+async function growADay(meanwhile = async () => {}) {
+  await inPage(() => {
+    window.isTimePassing = true;
+    document.querySelector(".daybar .primary").click();
+  });
+  await meanwhile();
+  await until(() => document.body.innerText.includes("Grow a day"));
+  await sleep(1000);
+  await inPage(() => window.isTimePassing = false);
+}
 
 const savedGarden = () => inPage(() => localStorage.getItem("garden"));
 
 // A page that's opened afresh shows how the picture should look.
 async function expectAsIfReloaded(when) {
-  await sleep(1000);
   const seen = await look();
   await reload();
   expectAlike(seen, await look(), when);
@@ -140,8 +163,7 @@ async function restartBetweenDays() {
   await restartGraphics();
   expectAlike(await look(), before, "A second after a restart");
   assert.equal(await savedGarden(), save);
-  await pressGrow();
-  await untilMorning();
+  await growADay();
   await expectAsIfReloaded("On the next morning");
 }
 
@@ -151,16 +173,11 @@ const otherMoments = {
     await restartGraphics();
     await restartGraphics();
   },
-  "At night": async () => {
-    await pressGrow();
+  "At night": () => growADay(async () => {
     await until(() => document.querySelector("progress").value % 420 > 310);
     await restartGraphics();
-    await untilMorning();
-  },
-  "As the window is resized": () => restartGraphics(() => {
-    const size = { width: 500, height: 600, deviceScaleFactor: 1, mobile: false };
-    return send("Emulation.setDeviceMetricsOverride", size, sessionId);
   }),
+  "As the window is resized": () => restartGraphics(() => resize(320)),
   "Behind another tab": async () => {
     await send("Target.createTarget", { url: "about:blank" });
     await until(() => document.hidden);
@@ -172,6 +189,7 @@ const otherMoments = {
 };
 
 try {
+  await resize(340);
   const save = playedFor(2);
   for (const [moment, restart] of Object.entries(otherMoments)) {
     await open(save);
