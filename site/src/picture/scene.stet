@@ -18,7 +18,8 @@ import ./wildlife
 
 const widest_canvas = 2000
 
-// The backdrop is painted on a canvas of its own, and again only when its size or shadow changes.
+// The backdrop is painted on a canvas of its own, and again only when its size or shadow changes,
+// or the browser has wiped it.
 pub type Scene {
   pen: Pen,
   backdrop_pen: Pen,
@@ -76,7 +77,10 @@ fn Scene.resize(edit self, pixels: F64) {
 }
 
 fn Scene.draw_backdrop(edit self, shadow: Shadow) {
-  if @painted_shadow != shadow {
+  // A restart of the browser's graphics wipes the canvas, and with it the fit that its pen was
+  // given.
+  is_wiped = @backdrop_pen.get_transform().is_identity
+  if is_wiped or @painted_shadow != shadow {
     frame.fit(@backdrop_pen)
     backdrop.draw(@backdrop_pen, shadow)
     @painted_shadow = shadow
