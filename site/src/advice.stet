@@ -14,11 +14,21 @@ pub const for_shears =
   "Click a support to take it down. Whatever held it lets go, and no stem is cut."
 
 const to_begin = "Drag up the wall through a seedling's dotted ring, and watch its tip take hold."
-const before_seeds = "Let the days pass, and lead the vines up. Only flowers above the shadow set seed."
-const after_seeds = "Each golden pod is a seed. A long, slanting path through the sun ripens the most."
+
+const before_seeds =
+  "Let the days pass, and lead the vines up. Only flowers above the shadow set seed."
+
+const after_seeds =
+  "Each golden pod is a seed. A long, slanting path through the sun ripens the most."
 
 // The page keeps room for these. Which takes the most lines depends on where the lines break.
-pub const longest: List<Text> = [for_shears, for_refit(:string), to_begin, before_seeds, after_seeds]
+pub const longest: List<Text> = [
+  for_shears,
+  for_refit(:string),
+  to_begin,
+  before_seeds,
+  after_seeds,
+]
 
 pub fn for_refit(material: Material) -> Text {
   "Click a support to make it a {material.name}. It keeps its ends, and counts as one of today's."
