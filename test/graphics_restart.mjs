@@ -10,7 +10,7 @@ import os from "node:os";
 import path from "node:path";
 import { setTimeout as sleep } from "node:timers/promises";
 
-const { SITE, PORT, SKIP_FILE, CHROME, CHROME_PATH } = process.env;
+const { SITE, SKIP_FILE, CHROME, CHROME_PATH } = process.env;
 
 // A sparkle isn't saved, so this share of the picture may differ after a reload.
 const sparkleShare = 0.005;
@@ -35,7 +35,8 @@ const server = http.createServer((request, response) => {
   response.writeHead(200, { "content-type": types[path.extname(file)] ?? "text/plain" });
   response.end(fs.readFileSync(file));
 });
-await once(server.listen(PORT, "127.0.0.1"), "listening");
+await once(server.listen(0, "127.0.0.1"), "listening");
+const origin = `http://127.0.0.1:${server.address().port}`;
 
 const program = [CHROME_PATH, CHROME, "chromium", "chromium-browser", "google-chrome"]
   .find(name => name && !spawnSync(name, ["--version"]).error) ?? skip("There's no Chromium.");
@@ -95,7 +96,7 @@ async function until(condition) {
 }
 
 async function reload() {
-  await send("Page.navigate", { url: `http://127.0.0.1:${PORT}/` }, sessionId);
+  await send("Page.navigate", { url: origin }, sessionId);
 
   // The first frame gives the canvas its size.
   await until(() => document.querySelector("#balcony[width]") !== null);
@@ -103,7 +104,7 @@ async function reload() {
 
 // The last page may save as it's left, so the garden is stored from one that's only the icon.
 async function open(save) {
-  await send("Page.navigate", { url: `http://127.0.0.1:${PORT}/icon.svg` }, sessionId);
+  await send("Page.navigate", { url: `${origin}/icon.svg` }, sessionId);
   await inPage(text => localStorage.setItem("garden", text), save);
   await reload();
 }
