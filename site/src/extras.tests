@@ -34,6 +34,15 @@ test "starting over takes a yes" {
   }
 }
 
+test "a new balcony puts Pole back in hand, for Refit too" {
+  tab = open_game(garden: played_for(2))
+  for tool in ["String", "Shears"] { tab.click(tool) }
+  expect tab.is_visible("Refit as string")
+  for choice in ["More", "Start a new balcony", "Start over"] { tab.click(choice) }
+  expect tab.texts(css(".tools [aria-pressed=true]")) == ["Pole"]
+  expect tab.texts(css(".tools button"))[4] == "Refit as pole"
+}
+
 test "a picture of the balcony can be saved" {
   tab = open_game()
   tab.click("More")

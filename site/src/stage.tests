@@ -1,7 +1,8 @@
 import json
-import test_tabs { css, wait }
+import test_tabs { css, open_tab, wait }
 import ./helpers {
-  allowance, canvas, click_at, color_at, color_at_point, drag, move_to, open_game, saved_garden,
+  allowance, canvas, click_at, color_at, color_at_point, date, drag, move_to, open_game,
+  saved_garden,
 }
 import ./rules/garden { Garden, grow_days, tall, with_trellis }
 import ./rules/sweep
@@ -9,6 +10,28 @@ import ./rules/sweep
 with test_tabs
 
 const pole_brown = (154, 102, 60)
+
+test "the README's first day goes as it says, on a new balcony" {
+  set_time_limit(120s)
+  tab = open_tab("/")
+  tab.set_frame_rate(4)
+  move_to(tab, (44, 24))
+  tab.pointer_down()
+  move_to(tab, (44, 90))
+  (red, green, _) = color_at(tab, (35, 38))
+  expect green > red + 40
+  tab.pointer_up()
+  expect allowance(tab) == "2 of 3 left today"
+  wait(7s)
+  expect tab.texts(css(".doing"))[0] == "Climbing a pole"
+  tab.click("Water all")
+  garden = saved_garden(tab)
+  expect garden.age == 0 and garden.balcony.vines[0].is_on(2)
+  tab.click("Grow a day")
+  wait(7500ms)
+  expect date(tab) == "Year 1 · Day 2 of 10" and allowance(tab) == "3 of 3 left today"
+  expect saved_garden(tab).balcony.vines[0].tip().at.y > 60.0
+}
 
 test "a dragged pole is drawn where it was dragged, and the shears take it away" {
   tab = open_game()

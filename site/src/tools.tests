@@ -1,7 +1,10 @@
 import json
 import random
 import test_tabs { BrowserTab, css, wait }
-import ./helpers { canvas, click_at, color_at, drag, move_to, open_game, saved_garden, touch_at }
+import ./helpers {
+  advice, allowance, canvas, click_at, color_at, drag, move_to, open_game, played_for, saved_garden,
+  touch_at,
+}
 import ./rules/garden { Garden, with_stack, with_trellis }
 
 with test_tabs
@@ -17,6 +20,74 @@ fn two_poles() -> Garden {
 }
 
 fn standing(tab: BrowserTab) -> List<Int> { saved_garden(tab).balcony.supports.keys().sorted() }
+
+// A place is rounded on its way to a pixel and back.
+fn expect_placed(tab: BrowserTab, material: Material, foot: Point, head: Point) {
+  support = saved_garden(tab).balcony.supports[2]
+  expect support.material == material and allowance(tab) == "2 of 3 left today"
+  expect support.foot.distance_to(foot) < 0.01 and support.head.distance_to(head) < 0.01
+}
+
+test "a second click in the same place drops the draft, and so does a right click" {
+  tab = open_game()
+  click_at(tab, (100, 100))
+  expect advice(tab) == "Now choose where its other end goes."
+  wait(1s)
+  if each(false, true) { tab.right_click(canvas) } else { click_at(tab, (102, 102)) }
+  expect tab.count(css(".toast")) == 0 and allowance(tab) == "3 of 3 left today"
+  expect advice(tab)
+    == "Drag up the wall through a seedling's dotted ring, and watch its tip take hold."
+}
+
+test "the material can be changed between a support's two clicks" {
+  tab = open_game()
+  click_at(tab, (60, 100))
+  tab.press("3")
+  click_at(tab, (60, 150))
+  expect_placed(tab, :string, Point(60.0, 100.0), Point(60.0, 150.0))
+}
+
+test "a second click on a pot ends the support there, and waters nothing" {
+  tab = open_game()
+  click_at(tab, (40, 80))
+  wait(1s)
+  click_at(tab, (40, 12))
+  expect_placed(tab, :pole, Point(40.0, 12.0), Point(40.0, 80.0))
+  expect saved_garden(tab).water == [420; 6]
+}
+
+test "once today's are used up, a click begins no draft, but still waters a pot" {
+  tab = open_game()
+  for x in [20, 40, 60] { drag(tab, (x, 100), (x, 150)) }
+  click_at(tab, (100, 120))
+  expect tab.is_visible("That's all of today's supports. Each morning brings three more.")
+  expect advice(tab)
+    == "Let the days pass, and lead the vines up. Only flowers above the shadow set seed."
+  click_at(tab, (85, 10))
+  expect saved_garden(tab).water == [420, 1260, 420, 420, 420, 420]
+}
+
+test "at the harvest a click begins no draft, and the shears still have their advice" {
+  tab = open_game(garden: played_for(10))
+  season_over = "The season is over. See the harvest, plan the pots, and sow again."
+  expect advice(tab) == season_over
+  click_at(tab, (110, 60))
+  expect tab.is_visible("The season is over. Sow again, and then you can build.")
+  expect advice(tab) == season_over
+  tab.click("Shears")
+  expect advice(tab)
+    == "Click a support to take it down. Whatever held it lets go, and no stem is cut."
+}
+
+test "a drag that comes back to where it began is a click there" {
+  tab = open_game()
+  move_to(tab, (60, 100))
+  tab.pointer_down()
+  for place in [(60, 150), (62, 102)] { move_to(tab, place) }
+  tab.pointer_up()
+  click_at(tab, (100, 130))
+  expect_placed(tab, :pole, Point(60.0, 100.0), Point(100.0, 130.0))
+}
 
 test "taking up the shears in the middle of a drag drops the draft, and cuts nothing" {
   tab = open_game(garden: two_poles())

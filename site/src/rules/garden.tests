@@ -233,6 +233,12 @@ test "a saved garden is refused if a vine would wait for more than a day" {
   expect (json.try_decode<Garden>(saved) is not none) == opens
 }
 
+test "a saved garden is refused if a promise would run for more than a day" {
+  (ticks, opens) = each((420, true), (421, false))
+  saved = json.encode(Garden(1)).replace(`"promised_until":[0,`, `"promised_until":[` + "{ticks},")
+  expect (json.try_decode<Garden>(saved) is not none) == opens
+}
+
 test "a saved garden is refused if more than three of its supports are today's" {
   (first_id, opens) = each((3, true), (2, false), (6, true), (7, false))
   saved = json.encode(with_stack(tall(:cane, 0), 4))

@@ -69,6 +69,27 @@ test "a pole through a drooping vine's ring turns it green, and is taken" {
   expect is_green(garden, 0, pole) and holds_within_a_day(garden, 0, pole, each(true, false))
 }
 
+test "on any new balcony, the README's first pole turns pot 1's ring green, and is taken" {
+  set_time_limit(120s)
+  pole = Support(:pole, Point(44.0, 24.0), Point(44.0, 90.0))
+
+  // Luck gives the morning glory one of eight reaches and four grips, and each pair is tried.
+  var tried = Set<(Int, Int)>(), luck: u32 = 0
+  while tried.size < 8 * 4 {
+    luck += 1
+    genes = Garden(luck).balcony.vines[0].genes
+    if tried.has((genes.reach, genes.grip)) { continue }
+    tried.add((genes.reach, genes.grip))
+    var garden = Garden.with_head_start(luck)
+
+    // The gardener may let go at any point of the tip's circle.
+    for _ in 0..10 {
+      expect is_green(garden, 0, pole) and holds_within_a_day(garden, 0, pole, false)
+      for _ in 0..17 { garden.sway() }
+    }
+  }
+}
+
 // One vine, at any moment of a week in which it has been led about, cut down, watered and left dry.
 fn tended(seed: Seed, edit rng: Rng) -> Garden {
   var garden = sown_with([seed])
