@@ -1,8 +1,9 @@
 // What the keys do. One list feeds both the shortcuts and their help.
 import widgets/shortcuts { Command }
 import ./play
+import ./rules/aiming { Tool }
 import ./rules/wall
-import ./tools { Tool }
+import ./tools
 
 pub type Shortcut = choose(Tool) | water | grow | fast | cancel
 

@@ -14,6 +14,22 @@ with test_tabs
 
 fn trellis(tab: BrowserTab) -> List<Support> { saved_garden(tab).balcony.supports.values() }
 
+test "a press repeats a cut if it's under half a second and under 5 cm from it" {
+  var cuts = RecentClicks.on_the_wall()
+  cuts.add(Point(60.0, 140.0), 1000.0)
+  expect cuts.are_repeated_by(Point(63.0, 143.9), 1499.0)
+  expect not cuts.are_repeated_by(Point(63.0, 144.0), 1000.0)
+  expect not cuts.are_repeated_by(Point(60.0, 140.0), 1500.0)
+}
+
+test "a press repeats a click if it's under half a second and under 30 pixels from it" {
+  var clicks = RecentClicks.on_the_screen()
+  clicks.add(Point(500.0, 300.0), 1000.0)
+  expect clicks.are_repeated_by(Point(518.0, 323.9), 1499.0)
+  expect not clicks.are_repeated_by(Point(518.0, 324.0), 1000.0)
+  expect not clicks.are_repeated_by(Point(500.0, 300.0), 1500.0)
+}
+
 test "a double click on the tin's Close button cuts nothing, but a third click does" {
   set_time_limit(120s)
   tab = open_in_window(played_for(8), (1920, 1080))

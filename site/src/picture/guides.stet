@@ -1,7 +1,7 @@
 // Marks that help the gardener to aim.
 import browser
 import math { tau }
-import ../rules/aiming
+import ../rules/aiming { Tool }
 import ../rules/garden { Garden }
 import ../rules/point { Point }
 import ../rules/support { Material, Support }
@@ -10,9 +10,12 @@ import ../rules/vine { Vine }
 import ./brush { Pen }
 import ./supports
 
-// `material` is none while the shears are in hand, and `picked` is the id of what they'd cut, or of
-// what Refit would change.
-pub data Aim { material: Material?, pointer: Point?, draft: Support?, picked: Int? }
+// `material` is the one that was last in hand, and `picked` is the id of what the shears would cut,
+// or Refit would change.
+pub data Aim { tool: Tool, material: Material, pointer: Point?, draft: Support?, picked: Int? }
+
+const cut_mark = "#e5322ab0"
+const refit_mark = "#1f7fe0b0"
 
 pub fn draw(pen: Pen, garden: Garden, aim: Aim) {
   trellis = garden.balcony.supports
@@ -24,7 +27,7 @@ pub fn draw(pen: Pen, garden: Garden, aim: Aim) {
   }
 
   if aim.picked is some(id) and trellis.get(id) is some(support) {
-    color = if aim.material is none { "#e5322ab0" } else { "#1f7fe0b0" }
+    color = if aim.tool == :shears { cut_mark } else { refit_mark }
     brush.line(pen, [support.foot, support.head], color, 5.0)
   }
 
@@ -40,7 +43,7 @@ pub fn draw(pen: Pen, garden: Garden, aim: Aim) {
 // The rings ahead are shown only if the vine could grip the material in hand. They're drawn first,
 // so that a forecast never covers a promise.
 fn draw_rings(pen: Pen, vine: Vine, rings: [Ring], aim: Aim, is_promised: Bool) {
-  is_suited = aim.material is some(material) and vine.genes.suits(material)
+  is_suited = aim.tool != :shears and vine.genes.suits(aim.material)
   for ring in reverse rings.filter(ring => ring.is_current or is_suited) {
     brush.trace_path(pen, ring.points)
     pen.close_path()

@@ -35,19 +35,5 @@ test "of supports that lie over each other, the shears find the newest" (
   expect support_at(at.plus(aside.times(each(0.0, 3.0))), stack) == 2
 }
 
-test "a press repeats a cut if it's under half a second and under 5 cm from it" {
-  cut = Cut { at: Point(60.0, 140.0), time_ms: 1000.0 }
-  expect cut.is_repeated_by(Point(63.0, 143.9), 1499.0)
-  expect not cut.is_repeated_by(Point(63.0, 144.0), 1000.0)
-  expect not cut.is_repeated_by(cut.at, 1500.0)
-}
-
-test "a press repeats a click if it's under half a second and under 30 pixels from it" {
-  click = Click { pixel: Point(500.0, 300.0), time_ms: 1000.0 }
-  expect click.is_repeated_by(Point(518.0, 323.9), 1499.0)
-  expect not click.is_repeated_by(Point(518.0, 324.0), 1000.0)
-  expect not click.is_repeated_by(click.pixel, 1500.0)
-}
-
 expect pot_at(Point(90.0, 10.0)) == 1
 expect pot_at(Point(110.0, 10.0)) is none and pot_at(Point(85.0, 30.0)) is none
