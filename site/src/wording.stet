@@ -14,14 +14,14 @@ pub const unreadable_garden =
 pub const from_tin = "From the tin"
 
 pub table refusal(reason: Refusal) -> Text {
-  :season_over           => "The season is over. Sow again, and then you can build."
-  :none_left_today       => "That's all of today's supports. Each morning brings three more."
-  :wall_full             => "The wall is full. Take something down with the shears."
-  :too_short             => "That's too short to climb. Drag a little farther."
-  :too_long              => "That's too long for a pole or a string. Over 80 cm, it can only be a cane."
-  :cannot_grip(pot)      => "The vine in pot {pot + 1} is on that, and can't grip the new material."
-  :held_too_loosely(pot) => "The vine in pot {pot + 1} would slip off something so thin."
-  :promised(pot)         => "The tip in pot {pot + 1} has been promised a hold, and would miss it."
+  :season_over            => "The season is over. Sow again, and then you can build."
+  :none_left_today        => "That's all of today's supports. Each morning brings three more."
+  :wall_full              => "The wall is full. Take something down with the shears."
+  :too_short              => "That's too short to climb. Drag a little farther."
+  :too_long               => "That's too long for a pole or a string. Over 80 cm, it can only be a cane."
+  :cannot_grip(pot)       => "The vine in pot {pot + 1} is on that, and can't grip the new material."
+  :would_slip_or_sag(pot) => "The vine in pot {pot + 1} would slip off something so thin."
+  :promised(pot)          => "The tip in pot {pot + 1} has been promised a hold, and would miss it."
 }
 
 pub table objection(reason: Objection) -> Str {

@@ -24,7 +24,7 @@ test "no refusal of a refit tells the gardener to wait, if it's the same on the 
         reason = refusal_to_refit(garden, id, material) else continue
         if refusal_to_refit(last_morning, id, material) != reason { continue }
         expect not suggests_waiting(refusal(reason))
-        if reason is :held_too_loosely(_) { lasting += 1 }
+        if reason is :would_slip_or_sag(_) { lasting += 1 }
       }
     }
   }

@@ -30,7 +30,7 @@ fn refit_held(edit garden: Garden, edit rng: Rng) -> Bool {
   hold = vine.joints[vine.anchor()].hold else return false
   garden.refit(hold.support_id, Material.all[rng.below(3)]) catch :too_long
       | :cannot_grip(_)
-      | :held_too_loosely(_)
+      | :would_slip_or_sag(_)
       | :promised(_) {
     false
   }

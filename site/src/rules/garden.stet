@@ -12,6 +12,7 @@ import ./harvest { Spare }
 import ./plan { Move, Objection, Plan, Tin }
 import ./point { Point }
 import ./posture
+import ./promises
 import ./shadow { Shadow }
 import ./support { Material, Support }
 import ./sweep
@@ -33,7 +34,7 @@ pub type Refusal =
   | too_short
   | too_long
   | cannot_grip(Pot)
-  | held_too_loosely(Pot)
+  | would_slip_or_sag(Pot)
   | promised(Pot)
 
 pub data PastVine { genes: Genes, seeds: Size, is_from_tin: Bool = false }
@@ -51,11 +52,10 @@ pub type Garden {
   pub readonly clock: Size = 0,
   // The supports that were placed or refitted today have this id or a later one.
   first_id_today: Int,
-  // A tip that has been promised a support doesn't grow until the clock reads this, by when it has
-  // taken hold. It could otherwise outgrow its ring before it came round.
+  // When each vine's wait for a hold ends. See promises.stet for this and `promised_until`.
   grows_again_at: [Size; pot_count] = [0; pot_count],
   pub readonly plan: Plan = Plan([]),
-  // When a waiting tip's promise runs out. A refit may put off its hold until then.
+  // When each waiting vine's promise runs out.
   promised_until: [Size; pot_count] = [0; pot_count],
 }
   // allow(slow-guard): With six pots, it's settled by the seventh vine.
@@ -166,16 +166,17 @@ pub fn Garden.place(edit self, support: Support) {
       or @grows_again_at[vine.pot] <= (old @grows_again_at)[vine.pot]
   }
 
+  // A promise is made just as its wait begins, and runs for a day.
+  claim every pot in 0..pot_count {
+    is_promised = @is_waiting(pot) and not old @is_waiting(pot)
+    @promised_until[pot]
+      == (if is_promised { @clock + ticks_per_day } else { (old @promised_until)[pot] })
+  }
+
   if @obstacle() is some(refusal) { fail refusal }
   if support.length() < shortest_support { fail Refusal.too_short }
   @balcony.add(support)
-
-  // A tip that's waiting already keeps its earlier promise.
-  for pot in wall.pots {
-    if not @is_waiting(pot) { @promised_until[pot] = @clock + ticks_per_day }
-  }
-
-  @grows_again_at = @waits_after(support)
+  promises.make(edit @grows_again_at, edit @promised_until, support, @balcony, @clock)
 }
 
 // The pots whose rings are green for this draft. If it's placed now and nothing is cut, each of
@@ -191,23 +192,6 @@ pub fn Garden.promised_by(self, draft: Support) -> List<Pot> {
 
 pub fn Garden.is_waiting(self, pot: Pot) -> Bool { @clock < @grows_again_at[pot] }
 
-// When each vine may grow again, now that the trellis has changed. One whose ring meets the new
-// support may begin to wait. Any other keeps what's left of its wait, if it still needs it.
-fn Garden.waits_after(self, added: Support?) -> [Size; pot_count] {
-  var ends: [Size; pot_count] = [0; pot_count]
-  for index, vine in @balcony.vines {
-    is_offered =
-      added is some(support) and sweep.current_ring_meets(vine, support, @balcony.supports)
-    left = @grows_again_at[vine.pot] - @clock - 1
-    limit = if is_offered { max(left, sweep.longest_wait) } else { left }
-    if sweep.ticks_to_catch(@balcony, index, @clock, limit) is some(ticks) {
-      ends[vine.pot] = @clock + ticks + 1
-    }
-  }
-
-  ends
-}
-
 pub fn Garden.remove(edit self, support_id: Int) {
   claim @balcony.lost_only(support_id, old @balcony)
   claim @balcony.kept_its_flowers(old @balcony)
@@ -215,7 +199,7 @@ pub fn Garden.remove(edit self, support_id: Int) {
   claim every pot in 0..pot_count { @grows_again_at[pot] <= (old @grows_again_at)[pot] }
 
   @balcony.remove(support_id)
-  @grows_again_at = @waits_after(none)
+  promises.drop_broken(edit @grows_again_at, @balcony, @clock)
 }
 
 // Returns false if there's nothing to change.
@@ -261,43 +245,37 @@ pub fn Garden.refit(edit self, support_id: Int, material: Material) -> Bool {
 
   support = @balcony.supports.get(support_id) else return false
   if support.material == material { return false }
-  if @is_over() { fail Refusal.season_over }
-  if support_id < @first_id_today and @supports_left() <= 0 { fail Refusal.none_left_today }
-  if support.is_too_long_for(material) { fail Refusal.too_long }
+  if @obstacle_to_refit(support_id, material) is some(refusal) { fail refusal }
 
-  // It's tried on a copy, since a refit mustn't put a vine off its support, or let its stem sag.
+  // It's tried on a copy, which is kept only if no vine and no promise is the worse for it.
   var refitted = copy @balcony
   refitted.refit(support_id, material)
-  for index, was in @balcony.vines {
-    if not was.is_on(support_id) { continue }
-    if not was.genes.suits(material) { fail Refusal.cannot_grip(was.pot) }
-    now = refitted.vines[index]
-    stays_on = now.is_on(@balcony.next_support_id) and now.anchor() == was.anchor()
-    if not stays_on or not posture.will_lie_the_same(was, now) {
-      fail Refusal.held_too_loosely(was.pot)
-    }
-  }
-
-  @grows_again_at = @waits_kept_on(refitted)
+  if @harm_of_refit(support_id, material, refitted) is some(refusal) { fail refusal }
+  promises.keep_or_refuse(edit @grows_again_at, @promised_until, refitted, @clock)
   @balcony = refitted
   true
 }
 
-// When each vine may grow again after a refit, which has to leave every promised tip a hold in
-// time.
-fn Garden.waits_kept_on(self, refitted: Balcony) -> [Size; pot_count] {
-  var ends = @grows_again_at
-  for index, vine in refitted.vines {
-    if not @is_waiting(vine.pot) or vine.tip().hold is not none { continue }
+// Why this refit isn't allowed, whatever the vines are doing.
+fn Garden.obstacle_to_refit(self, support_id: Int, material: Material) -> Refusal? {
+  if @is_over() { return :season_over }
+  if support_id < @first_id_today and @supports_left() <= 0 { return :none_left_today }
+  if @balcony.supports[support_id].is_too_long_for(material) { :too_long } else { none }
+}
 
-    // A garden from before there were refits has only the wait to go by.
-    limit = max(@promised_until[vine.pot], @grows_again_at[vine.pot]) - @clock - 1
-    ticks =
-      sweep.ticks_to_catch(refitted, index, @clock, limit) else fail Refusal.promised(vine.pot)
-    ends[vine.pot] = @clock + ticks + 1
+// The first vine that this refit would put off its support, or whose stem it would let sag.
+fn Garden.harm_of_refit(self, support_id: Int, material: Material, refitted: Balcony) -> Refusal? {
+  for index, was in @balcony.vines {
+    if not was.is_on(support_id) { continue }
+    if not was.genes.suits(material) { return :cannot_grip(was.pot) }
+    now = refitted.vines[index]
+    stays_on = now.is_on(@balcony.next_support_id) and now.anchor() == was.anchor()
+    if not stays_on or not posture.will_lie_the_same(was, now) {
+      return :would_slip_or_sag(was.pot)
+    }
   }
 
-  ends
+  none
 }
 
 pub fn Garden.pour(edit self, pot: Pot) {

@@ -111,7 +111,7 @@ test "a support can't become what the vine on it couldn't grip" {
 test "a pole that has only just been caught can be a cane once its vine has climbed a little" {
   var garden = climbing(:runner_bean, 4, :pole, 0)
   before = garden
-  expect garden.refit(0, :cane) fails Refusal.held_too_loosely(1)
+  expect garden.refit(0, :cane) fails Refusal.would_slip_or_sag(1)
   expect garden == before
   garden = climbing(:runner_bean, 4, :pole, 60)
   expect garden.refit(0, :cane)
@@ -130,7 +130,7 @@ test "wherever a vine has got to, a refit leaves its stem still, and it climbs o
     for _ in 0..21 { before.grow() }
 
     tries += 1
-    _ = garden.refit(0, to) catch :held_too_loosely(_) {
+    _ = garden.refit(0, to) catch :would_slip_or_sag(_) {
       expect harmed_by(garden, 0, to) == [1]
       refusals += 1
       continue
@@ -186,7 +186,7 @@ fn hold_count(garden: Garden, index: Int) -> Int {
 test "a pole can't become a string that the snake gourd's stem would fall away from" {
   var garden = gourd_on_a_pole()
   before = garden
-  expect garden.refit(newest(garden), :string) fails Refusal.held_too_loosely(5)
+  expect garden.refit(newest(garden), :string) fails Refusal.would_slip_or_sag(5)
   expect garden == before and garden.supports_left() == 3
 }
 
@@ -255,7 +255,7 @@ test "in any garden, a refit is refused as too thin just if a stem would come of
         var tried = copy garden
         harmed = harmed_by(garden, id, material)
         expect refusal_of(edit tried, id, material)
-          == harmed.first().map(pot => Refusal.held_too_loosely(pot))
+          == harmed.first().map(pot => Refusal.would_slip_or_sag(pot))
         if not harmed.is_empty() { refused += 1 }
         if any v in 0..3 { hold_count(tried, v) < hold_count(garden, v) } { loosened += 1 }
       }
@@ -326,13 +326,23 @@ test "refits can't put a promised hold off for more than a day" {
 }
 
 test "a garden that was saved before there were refits opens, and keeps its promises" {
-  saved = json.encode(promised_a_pole()).replace(`,"promised_until":[420,420,420,420,420,420]`, "")
+  saved = json.encode(promised_a_pole()).replace(`,"promised_until":[0,420,0,0,0,0]`, "")
   expect not saved.contains("promised_until")
   var garden = json.decode<Garden>(saved)
   expect garden.refit(0, :string) fails Refusal.promised(1)
   garden.place(high(:pole))
   expect garden.refit(1, :string)
   expect ticks_until_held(garden) == ticks_until_held(promised_a_pole())
+}
+
+test "a garden that was saved with a promise's end for every pot keeps just the one that was made" {
+  saved = json.encode(promised_a_pole()).replace("[0,420,0,0,0,0]", "[420,420,420,420,420,420]")
+  expect saved.contains(`"promised_until":[420,420,420,420,420,420]`)
+  var garden = json.decode<Garden>(saved)
+  expect wall.pots.filter(pot => garden.is_waiting(pot)) == [1]
+  expect garden.refit(0, :string) fails Refusal.promised(1)
+  expect garden.refit(0, :cane)
+  expect ticks_until_held(promised_a_pole()) < ticks_until_held(garden) <= 420
 }
 
 // The model's wall is a list of these, from the oldest to the newest.

@@ -8,10 +8,6 @@ import ./shoot
 import ./support { Support }
 import ./vine { Vine }
 
-// A tip is promised only what it will take within this many ticks. That's time for a new bud to
-// lengthen and go once around, and a longer rehearsal would slow the frames of a drag.
-pub const longest_wait = shoot.ticks_per_circle * 3 / 2
-
 // A ring that isn't current is one that the tip has yet to grow into.
 pub data Ring { points: List<Point>, is_current: Bool }
 
