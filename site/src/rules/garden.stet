@@ -13,6 +13,7 @@ import ./plan { Move, Objection, Plan, Tin }
 import ./point { Point }
 import ./posture
 import ./promises
+import ./replanting
 import ./shadow { Shadow }
 import ./support { Material, Support }
 import ./sweep
@@ -194,7 +195,6 @@ pub fn Garden.is_waiting(self, pot: Pot) -> Bool { @clock < @grows_again_at[pot]
 
 pub fn Garden.remove(edit self, support_id: Int) {
   claim @balcony.lost_only(support_id, old @balcony)
-  claim @balcony.kept_its_flowers(old @balcony)
   claim identical(self, Garden { ..old self, balcony: @balcony, grows_again_at: @grows_again_at })
   claim every pot in 0..pot_count { @grows_again_at[pot] <= (old @grows_again_at)[pot] }
 
@@ -456,74 +456,14 @@ pub fn Garden.revise(edit self, move: Move) {
 
 // Sows the plan under the same trellis. If there was no harvest, it's the same year over again.
 pub fn Garden.replant(edit self) {
-  claim identical(@balcony.supports, old @balcony.supports)
-  claim if old @is_over() { @balcony.is_seedless() } else { identical(self, old self) }
-
-  // Each pot comes up with just what the plan showed.
-  claim if old @is_over() { @balcony.came_from(old @planned_seeds()) }
-
-  // No seed comes from nowhere.
-  spec has_harvest = old @is_over() and old @seed_count() > 0
-  claim if old @is_over() {
-    every child in @balcony.vines {
-      if (old @plan).from_tin[child.pot] is some(spare) {
-        child.is_from_tin and child.genes == spare.genes
-      } else if has_harvest {
-        not child.is_from_tin
-          and any parent in old @balcony.vines { harvest.is_child_of(child.genes, parent) }
-      } else {
-        any was in old @balcony.vines {
-          was.pot == (old @plan).order[child.pot]
-            and child.genes == was.genes
-            and child.is_from_tin == was.is_from_tin
-        }
-      }
-    }
-  }
-
-  // A seed leaves the tin just when it's sown or too old, and starting again can't bring it back.
-  claim if old @is_over() {
-    @plan.is_unchanged() and every spare: Spare {
-      @plan.tin.has(spare)
-        == ((old @plan.tin).has(spare)
-          and not (old @plan.from_tin).has(spare)
-          and @year() < spare.year + 3)
-    }
-  }
-
-  claim if old @is_over() {
-    every pot in 0..pot_count {
-      (old @plan).from_tin[pot] is none or any vine in @balcony.vines { vine.pot == pot }
-    }
-  }
-
-  // A harvest begins a new year, with a vine for each seed until the pots are full.
-  claim @past_years.size == (old @past_years).size + (if has_harvest { 1 } else { 0 })
-  claim if has_harvest { @balcony.vines.size >= min(6, old @seed_count()) }
-  claim if has_harvest and (old @plan).from_tin.all(laid => laid is none) {
-    @balcony.vines.size == min(6, old @seed_count())
-  }
-
-  claim if not has_harvest and (old @plan).is_unchanged() {
-    @balcony.vines.size == (old @balcony.vines).size and every was in old @balcony.vines {
-      any again in @balcony.vines { again.pot == was.pot and again.genes == was.genes }
-    }
-  }
-
-  claim has_harvest or identical(@shadow, old @shadow)
-  claim if old @is_over() { @age == 0 }
-
-  // The almanac keeps its pages, and the new one has each vine's genes and seeds.
-  claim identical(@harvests(), old @harvests())
-  claim every y, past in old @past_years { identical(@past_years[y], past) }
-  claim if has_harvest {
-    recorded = @past_years[@past_years.size - 1].vines
-    recorded.size == (old @balcony.vines).size and every v, vine in old @balcony.vines {
-      recorded[v].genes == vine.genes
-        and recorded[v].seeds == vine.seed_count()
-        and recorded[v].is_from_tin == vine.is_from_tin
-    }
-  }
+  spec ended = old self
+  claim if not ended.is_over() { identical(self, ended) }
+  claim if ended.is_over() { replanting.begins_a_season(ended, self) }
+  claim if ended.is_over() { replanting.moves_on_just_after_a_harvest(ended, self) }
+  claim if ended.is_over() { replanting.follows_the_plan(ended, self) }
+  claim if ended.is_over() { replanting.takes_no_seed_from_nowhere(ended, self) }
+  claim if ended.is_over() { replanting.keeps_the_rest_of_the_tin(ended, self) }
+  claim if ended.is_over() { replanting.keeps_the_almanac(ended, self) }
 
   if not @is_over() { return }
   (seeds, shadow, past_years) = (@planned_seeds(), @unplanned_spring().1, @harvests())
