@@ -11,11 +11,9 @@ import ./wall { Pot }
 // A seed that has just won its pot names its parent's, so that each vine's can be counted.
 pub data Seed { pot: Pot, genes: Genes, is_from_tin: Bool = false, parent: Pot? = none }
 
-pub spec fn have_own_pots(seeds: [Seed]) -> Bool {
-  every later in 0..seeds.size {
-    every earlier in 0..later { seeds[earlier].pot != seeds[later].pot }
-  }
-}
+pub spec fn have_own_pots(seeds: [Seed]) -> Bool { wall.are_unshared(seeds.map(seed => seed.pot)) }
+
+pub spec fn stand_apart(vines: [Vine]) -> Bool { wall.are_unshared(vines.map(vine => vine.pot)) }
 
 pub type Balcony {
   pub readonly supports: Map<Int, Support> = Map(),
@@ -133,11 +131,7 @@ pub spec fn Balcony.changed_only(self, index: Int, earlier: Balcony) -> Bool {
 }
 
 // There's a vine, and no two share a pot.
-pub spec fn Balcony.is_well_planted(self) -> Bool {
-  @vines.size >= 1 and every later in 0..@vines.size {
-    every earlier in 0..later { @vines[earlier].pot != @vines[later].pot }
-  }
-}
+pub spec fn Balcony.is_well_planted(self) -> Bool { @vines.size >= 1 and stand_apart(@vines) }
 
 pub spec fn Balcony.is_seedless(self) -> Bool {
   every vine in @vines {

@@ -1,7 +1,7 @@
 // Chooses next year's seeds. The pots are shared out by how many seeds each vine has set, so it's
 // the trellis that does the selecting.
 import random { Rng }
-import ./balcony { Seed }
+import ./balcony { Seed, have_own_pots, stand_apart }
 import ./genes { Genes }
 import ./vine { Vine }
 import ./wall { Pot, pot_count }
@@ -54,12 +54,6 @@ pub spec fn children_of(parent: Pot, seeds: [Seed]) -> Int {
   seeds.count(seed => seed.parent == parent)
 }
 
-spec fn stand_apart(vines: [Vine]) -> Bool {
-  every later in 0..vines.size {
-    every earlier in 0..later { vines[earlier].pot != vines[later].pot }
-  }
-}
-
 // Every parent's first child is sown before any second one, so it gets its parent's own pot.
 pub fn next_seeds(vines: [Vine], edit rng: Rng) -> List<Seed> {
   claim every seed in result {
@@ -73,9 +67,7 @@ pub fn next_seeds(vines: [Vine], edit rng: Rng) -> List<Seed> {
   }
 
   claim result.size == min(pot_count, vines.sum(vine => vine.seed_count()))
-  claim every later in 0..result.size {
-    every earlier in 0..later { result[earlier].pot != result[later].pot }
-  }
+  claim have_own_pots(result)
 
   shares = pots_won(vines)
   var seeds = List<Seed>()

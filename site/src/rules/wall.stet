@@ -14,6 +14,13 @@ pub type Pot = Int where 0 <= it < pot_count
 
 pub const pots: List<Pot> = List.filled_by(pot_count, pot => Pot(pot))
 
+// No two of the seeds or vines that have these pots share one.
+pub spec fn are_unshared(taken: [Pot]) -> Bool {
+  every later in 0..taken.size {
+    every earlier in 0..later { taken[earlier] != taken[later] }
+  }
+}
+
 // Where the vine in a pot comes out of the soil.
 pub fn root_of(pot: Pot) -> Point { Point(35.0 + 50.0 * F64(pot), soil_level) }
 
