@@ -1,6 +1,7 @@
 import json
 import test_tabs { css, open_tab, wait }
-import ./helpers { click_at, date, drag, open_game, played_for, saved_garden }
+import ./helpers { click_at, date, drag, open_game, saved_garden }
+import ./rules/fixtures { played_for }
 import ./rules/garden { Garden }
 
 with test_tabs

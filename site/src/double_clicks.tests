@@ -4,8 +4,9 @@ import random
 import test_tabs { BrowserTab, css, wait }
 import ./helpers {
   allowance, click_at, click_pixel, date, drag, lift, middle_of, open_in_window, place_at_pixel,
-  played_for, press_pixel, saved_garden, scroll_to_end, slide_to_pixel,
+  press_pixel, saved_garden, scroll_to_end, slide_to_pixel,
 }
+import ./rules/fixtures { played_for }
 import ./rules/garden { Garden, with_stack }
 import ./rules/point { Point }
 import ./rules/support { Support }

@@ -1,5 +1,6 @@
 import test_tabs { css, wait }
-import ./helpers { advice, click_at, date, open_game, played_for }
+import ./helpers { advice, click_at, date, open_game }
+import ./rules/fixtures { played_for }
 
 with test_tabs
 

@@ -1,8 +1,11 @@
+// The steps and questions that page tests share. Their sample gardens are in rules/fixtures.tests.
 import json
 import test_tabs { BrowserTab, css, open_blank_tab, wait }
-import ./rules/garden { Garden, grow_days }
+import ./rules/fixtures { first_plan, point_of }
+import ./rules/garden { Garden }
+import ./rules/genes { Family }
 import ./rules/point { Point }
-import ./rules/support { Material, Support }
+import ./rules/wall
 
 pub const canvas = css("#balcony")
 const page = css("html")
@@ -69,18 +72,21 @@ pub fn card_rows(tab: BrowserTab) -> List<Text> {
   })
 }
 
-// The plan that `played_for(10)` starts with.
-pub const first_plan: List<Text> = [
-  "Pot 1: Morning glory · Right-handed twiner · reach 36 cm · grip 6",
-  "Pot 2: Morning glory · Right-handed twiner · reach 34 cm · grip 4",
-  "Pot 3: Honeysuckle · Left-handed twiner · reach 42 cm · grip 2",
-  "Pot 4: Passionflower · Tendrils · reach 28 cm · grip 5",
-  "Pot 5: Passionflower · Tendrils · reach 32 cm · grip 3",
-  "Pot 6: Snake gourd · Tendrils · reach 38 cm · grip 7",
-]
+// These are written out again, so that a slip in the page's wording can't change both.
+table family_words(family: Family) -> Str {
+  :morning_glory => "Morning glory · Right-handed twiner"
+  :sweet_pea     => "Sweet pea · Tendrils"
+  :honeysuckle   => "Honeysuckle · Left-handed twiner"
+  :passionflower => "Passionflower · Tendrils"
+  :runner_bean   => "Runner bean · Right-handed twiner"
+  :snake_gourd   => "Snake gourd · Tendrils"
+}
 
-// A place is on the wall, in centimeters.
-fn point_of(place: (Int, Int)) -> Point { Point(F64(place.0), F64(place.1)) }
+// What `seed_rows` and `card_rows` should give for `first_plan`.
+pub const first_rows: List<Text> = wall.pots.map(pot => {
+  genes = first_plan[pot]
+  "Pot {pot + 1}: {family_words(genes.family)} · reach {genes.reach} cm · grip {genes.grip}"
+})
 
 fn pixel_of(tab: BrowserTab, at: Point) -> (F64, F64) {
   scale = tab.bounding_box(canvas).width / 360.0
@@ -161,29 +167,4 @@ pub fn color_at_point(tab: BrowserTab, at: Point) -> (Int, Int, Int) {
   (x, y) = pixel_of(tab, at)
   color = tab.color_at(canvas, x, y)
   (color.r, color.g, color.b)
-}
-
-// Each row is a day's work, and each support is its material and the x and y of its two ends.
-const building_plan: [[(Material, Int, Int, Int, Int); 3]; 5] = [
-  [(:pole, 40, 10, 36, 90), (:string, 86, 24, 76, 100), (:pole, 232, 10, 238, 90)],
-  [(:string, 288, 24, 300, 100), (:pole, 140, 82, 160, 158), (:string, 214, 88, 196, 164)],
-  [(:pole, 36, 90, 20, 166), (:string, 76, 100, 110, 170), (:pole, 238, 90, 258, 166)],
-  [(:string, 300, 100, 296, 178), (:string, 196, 164, 130, 198), (:pole, 20, 166, 64, 200)],
-  [(:string, 110, 170, 50, 150), (:string, 296, 178, 222, 198), (:cane, 160, 158, 204, 204)],
-]
-
-// A first season as someone might really play it.
-pub fn played_for(days: Int) -> Garden {
-  var garden = Garden(1)
-  for day in 0..days {
-    if day < building_plan.size {
-      for (material, x1, y1, x2, y2) in building_plan[day] {
-        garden.place(Support(material, Point(F64(x1), F64(y1)), Point(F64(x2), F64(y2))))
-      }
-    }
-
-    grow_days(edit garden, 1)
-  }
-
-  garden
 }

@@ -1,8 +1,9 @@
 import json
 import test_tabs { css, open_tab, wait }
 import ./helpers {
-  canvas, card_rows, click_at, first_plan, marked_pots, open_game, played_for, seed_rows, swap,
+  canvas, card_rows, click_at, first_rows, marked_pots, open_game, seed_rows, swap,
 }
+import ./rules/fixtures { played_for }
 import ./rules/garden { at_harvest }
 
 with test_tabs
@@ -19,7 +20,7 @@ test "the harvest shows the plan, and it comes up, in a garden saved before ther
     tab.reload()
   }
 
-  expect seed_rows(tab, "plan") == first_plan and marked_pots(tab) == [2, 5]
+  expect seed_rows(tab, "plan") == first_rows and marked_pots(tab) == [2, 5]
   expect seed_rows(tab, "spares").size == 6 and seed_rows(tab, "tin") == []
   for move in ["Water all", "Sow year 2"] {
     tab.click(move)
@@ -28,7 +29,7 @@ test "the harvest shows the plan, and it comes up, in a garden saved before ther
     tab.click("Close")
   }
 
-  expect card_rows(tab) == first_plan
+  expect card_rows(tab) == first_rows
 }
 
 test "the marks follow a swap and a cut, and outlast a reload" {

@@ -1,31 +1,22 @@
 // Refit, as the gardener uses it. Its rules are tried more closely in rules/refit.tests.
 import test_tabs { BrowserTab, css, open_tab, wait }
 import ./helpers {
-  advice, allowance, canvas, click_at, color_at, drag, move_to, open_game, played_for, saved_garden,
-  touch_at,
+  advice, allowance, canvas, click_at, color_at, drag, move_to, open_game, saved_garden, touch_at,
 }
 import ./rules/aiming
+import ./rules/fixtures { between, newest_id, played_for, second_year }
 import ./rules/garden { Garden, grow_days, with_stack }
 import ./rules/point { Point }
 import ./rules/support { Material, Support }
 
 with test_tabs
 
-fn second_year() -> Garden {
-  var garden = played_for(10)
-  garden.replant()
-  garden
-}
-
-fn between(material: Material, from: (Int, Int), to: (Int, Int)) -> Support {
-  Support(material, Point(F64(from.0), F64(from.1)), Point(F64(to.0), F64(to.1)))
-}
-
 fn trellis(tab: BrowserTab) -> Map<Int, Support> { saved_garden(tab).balcony.supports }
 
-fn newest_id(tab: BrowserTab) -> Int { trellis(tab).keys().max() else panic("a bare wall") }
-
-fn newest(tab: BrowserTab) -> Support { trellis(tab)[newest_id(tab)] }
+fn newest_support(tab: BrowserTab) -> Support {
+  garden = saved_garden(tab)
+  garden.balcony.supports[newest_id(garden)]
+}
 
 fn refit(tab: BrowserTab, material: Material, place: (Int, Int)) {
   tab.click(material.label)
@@ -57,11 +48,11 @@ test "a pole becomes a string, in every tab and after a reload, and a passionflo
   expect allowance(tab) == "2 of 3 left today" and allowance(other) == "2 of 3 left today"
   other.close()
   tab.reload()
-  expect newest(tab) == between(:string, (232, 10), (238, 90)) and trellis(tab).size == 17
+  expect newest_support(tab) == between(:string, (232, 10), (238, 90)) and trellis(tab).size == 17
   expect allowance(tab) == "2 of 3 left today"
   water_and_grow(tab)
   vine = saved_garden(tab).balcony.vines[4]
-  expect vine.genes.family == :passionflower and vine.is_on(newest_id(tab))
+  expect vine.genes.family == :passionflower and vine.is_on(newest_id(saved_garden(tab)))
 }
 
 test "a support uses one of today's however often it's refitted, and the shears give it back" {
@@ -69,7 +60,7 @@ test "a support uses one of today's however often it's refitted, and the shears 
   tab = open_game(garden: second_year())
   for material in [Material.pole, Material.cane] {
     refit(tab, material, (80, 160))
-    expect newest(tab) == between(material, (50, 150), (110, 170))
+    expect newest_support(tab) == between(material, (50, 150), (110, 170))
     expect allowance(tab) == "2 of 3 left today"
   }
 
@@ -84,17 +75,17 @@ test "once today's are used up, only one of today's can be refitted" {
   set_time_limit(120s)
   tab = open_game(garden: second_year())
   refit(tab, :string, (248, 128))
-  expect newest(tab) == between(:string, (238, 90), (258, 166))
+  expect newest_support(tab) == between(:string, (238, 90), (258, 166))
   refit(tab, :pole, (93, 135))
-  expect newest(tab) == between(:pole, (76, 100), (110, 170))
+  expect newest_support(tab) == between(:pole, (76, 100), (110, 170))
   tab.click("String")
   drag(tab, (170, 110), (170, 140))
   expect allowance(tab) == "0 of 3 left today"
   expect_no_change(tab, () => refit(tab, :pole, (171, 169)))
   expect tab.is_visible("That's all of today's supports. Each morning brings three more.")
-  string = newest(tab)
+  string = newest_support(tab)
   refit(tab, :cane, (170, 125))
-  expect newest(tab) == Support { ..string, material: :cane } and string.material == :string
+  expect newest_support(tab) == Support { ..string, material: :cane } and string.material == :string
 }
 
 test "a cane of 81 cm stays a cane, and one of 80 can be anything" {
@@ -109,10 +100,10 @@ test "a cane of 81 cm stays a cane, and one of 80 can be anything" {
   expect allowance(tab) == "2 of 3 left today"
   tab.click("Cane")
   drag(tab, (120, 80), (120, 160))
-  cane = newest(tab)
+  cane = newest_support(tab)
   for material in [Material.string, Material.pole] {
     refit(tab, material, (120, 120))
-    expect newest(tab) == Support { ..cane, material }
+    expect newest_support(tab) == Support { ..cane, material }
   }
 
   expect allowance(tab) == "1 of 3 left today"
@@ -128,7 +119,7 @@ test "a support can be refitted with the keys alone" {
   for _ in 0..9 { tab.press("shift+right") }
   for _ in 0..6 { tab.press("shift+up") }
   for key in ["up", "up", "enter"] { tab.press(key) }
-  expect newest(tab) == between(:pole, (296, 178), (222, 198))
+  expect newest_support(tab) == between(:pole, (296, 178), (222, 198))
   for _ in 0..5 { tab.press("shift+down") }
   expect_no_change(tab, () => tab.press("enter"))
   expect notices(tab) == 0
@@ -140,8 +131,8 @@ test "a passionflower keeps its five holds as its string becomes a cane, and cli
   expect before.genes.grip == 4 and before.joints.count(joint => joint.holds(1)) == 5
   tab = open_game(garden: garden)
   refit(tab, :cane, (202, 56))
-  expect newest(tab) == between(:cane, (191, 24), (214, 88))
-  (id, after) = (newest_id(tab), saved_garden(tab).balcony.vines[3])
+  expect newest_support(tab) == between(:cane, (191, 24), (214, 88))
+  (id, after) = (newest_id(saved_garden(tab)), saved_garden(tab).balcony.vines[3])
   expect after.joints.map(joint => (joint.at, joint.holds(id)))
     == before.joints.map(joint => (joint.at, joint.holds(1)))
   expect tab.texts(css(".doing"))[3] == "Climbing a cane"
@@ -155,7 +146,7 @@ test "a full wall stops a new support, but not a refit" {
   expect_no_change(tab, () => drag(tab, (100, 100), (100, 150)))
   expect tab.is_visible("The wall is full. Take something down with the shears.")
   refit(tab, :cane, (60, 140))
-  expect newest(tab) == between(:cane, (60, 100), (60, 170))
+  expect newest_support(tab) == between(:cane, (60, 100), (60, 170))
   expect trellis(tab).size == 60 and allowance(tab) == "2 of 3 left today"
 }
 
@@ -188,10 +179,10 @@ test "a pole that a snake gourd would fall away from stays a pole, though it can
   tab = open_game(garden: garden)
   expect_no_change(tab, () => refit(tab, :string, (294, 62)))
   expect tab.is_visible("The vine in pot 6 would slip off something so thin.")
-  expect newest(tab) == between(:pole, (288, 24), (300, 100))
+  expect newest_support(tab) == between(:pole, (288, 24), (300, 100))
     and allowance(tab) == "3 of 3 left today"
   refit(tab, :cane, (294, 62))
-  expect newest(tab) == between(:cane, (288, 24), (300, 100))
+  expect newest_support(tab) == between(:cane, (288, 24), (300, 100))
     and allowance(tab) == "2 of 3 left today"
 }
 
@@ -255,7 +246,7 @@ test "a finger can refit, on a phone whose one row holds all five tools" {
   expect tab.bounding_box("Refit as string").y == tab.bounding_box("Pole").y
   touch_at(tab, (62, 140))
   (red, _, blue) = color_at(tab, (60, 120))
-  expect blue > red + 60 and newest(tab).material == :pole
+  expect blue > red + 60 and newest_support(tab).material == :pole
   tab.finger_up()
-  expect newest(tab) == between(:string, (60, 100), (60, 170))
+  expect newest_support(tab) == between(:string, (60, 100), (60, 170))
 }

@@ -1,10 +1,10 @@
 import test_tabs { BrowserTab, css, open_tab, wait }
 import ./helpers {
-  canvas, card_rows, choose_pot, date, first_plan, keep, marked_pots, open_game, played_for,
-  pots_saying, saved_garden, seed_rows, swap,
+  canvas, card_rows, choose_pot, date, first_rows, keep, marked_pots, open_game, pots_saying,
+  saved_garden, seed_rows, swap,
 }
+import ./rules/fixtures { keep_spares, played_for }
 import ./rules/garden { Garden, at_harvest, end_season, grow_days }
-import ./rules/plan { keep_spares }
 
 with test_tabs
 
@@ -117,8 +117,8 @@ test "a year with no seeds is planned from its own vines and the tin, and stays 
   tab.click("Try year 2 again")
   expect date(tab) == "Year 2 · Day 1 of 10" and saved_garden(tab).shadow == garden.shadow
   expect card_rows(tab) == [
-    grown[1].replace("Pot 2", "Pot 1"), first_plan[0].replace("Pot 1", "Pot 2"), first_plan[2],
-    first_plan[3], grown[4], "Pot 6: {honeysuckle}",
+    grown[1].replace("Pot 2", "Pot 1"), first_rows[0].replace("Pot 1", "Pot 2"), first_rows[2],
+    first_rows[3], grown[4], "Pot 6: {honeysuckle}",
   ]
   expect cards_from_tin(tab) == [1, 5, 6] and look_in_tin(tab) == []
   tab.click("Almanac")
@@ -156,7 +156,7 @@ test "a displaced seed gets the pot that the tin's seed leaves, and the plan can
   expect shown[5] == "Pot 6: Morning glory · Right-handed twiner · reach 34 cm · grip 4"
   expect marked_pots(tab) == [5, 6] and tin(tab) == ["Sweet pea"]
   tab.click("Start the plan again")
-  expect seed_rows(tab, "plan") == first_plan and marked_pots(tab) == [2, 5]
+  expect seed_rows(tab, "plan") == first_rows and marked_pots(tab) == [2, 5]
   expect tin(tab) == [] and on_offer(tab) == [1, 2, 3, 4, 5, 6]
 }
 
@@ -201,7 +201,7 @@ test "every move can be made by the keys, and none loses the gardener's place" {
     == ["Pot 1: Honeysuckle", "Pot 2: Morning glory", "Pot 3: Morning glory"]
   tab_on_to(tab, "Start the plan again", 4)
   tab_on_to(tab, "Sow year 2", 1)
-  expect card_rows(tab) == first_plan
+  expect card_rows(tab) == first_rows
 }
 
 // The test scrolls each control to the same place, so without a pause it would be a double tap.

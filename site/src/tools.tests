@@ -2,9 +2,9 @@ import json
 import random
 import test_tabs { BrowserTab, css, wait }
 import ./helpers {
-  advice, allowance, canvas, click_at, color_at, drag, move_to, open_game, played_for, saved_garden,
-  touch_at,
+  advice, allowance, canvas, click_at, color_at, drag, move_to, open_game, saved_garden, touch_at,
 }
+import ./rules/fixtures { played_for }
 import ./rules/garden { Garden, with_stack, with_trellis }
 
 with test_tabs

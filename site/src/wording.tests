@@ -1,15 +1,11 @@
 import random
-import ./rules/garden { Garden, grow_days }
-import ./rules/refit { any_morning, refusal_of }
+import ./rules/fixtures { any_morning, refusal_of }
+import ./rules/garden { grow_days }
 
 fn suggests_waiting(notice: Str) -> Bool {
   ["again", "later", "morning", "once", "soon", "tomorrow", "until", "wait", "yet"].any(
     word => notice.lower_ascii().contains(word)
   )
-}
-
-fn refusal_to_refit(take garden: Garden, id: Int, material: Material) -> Refusal? {
-  refusal_of(edit garden, id, material)
 }
 
 test "no refusal of a refit tells the gardener to wait, if it's the same on the last morning" {
@@ -21,8 +17,9 @@ test "no refusal of a refit tells the gardener to wait, if it's the same on the 
     grow_days(edit last_morning, 9 - garden.age / 420)
     for id, _ in garden.balcony.supports {
       for material in Material.all {
-        reason = refusal_to_refit(garden, id, material) else continue
-        if refusal_to_refit(last_morning, id, material) != reason { continue }
+        var today = copy garden, at_last = copy last_morning
+        reason = refusal_of(edit today, id, material) else continue
+        if refusal_of(edit at_last, id, material) != reason { continue }
         expect not suggests_waiting(refusal(reason))
         if reason is :would_slip_or_sag(_) { lasting += 1 }
       }

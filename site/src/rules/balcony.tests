@@ -1,3 +1,5 @@
+import ./fixtures { upright }
+
 const bean = Genes { family: :runner_bean, reach: 30, grip: 3 }
 
 // One bean, whose stem goes straight up from (35, 22) to (35, 26).
@@ -7,10 +9,6 @@ fn sprouted() -> Balcony {
   balcony.extend(0, Point(35.0, 24.0))
   balcony.extend(0, Point(35.0, 26.0))
   balcony
-}
-
-fn upright(material: support.Material, x: F64) -> Support {
-  Support(material, Point(x, 10.0), Point(x, 80.0))
 }
 
 fn held_ids(balcony: Balcony) -> List<Int?> {

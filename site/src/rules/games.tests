@@ -4,24 +4,16 @@
 import json
 import random { Rng }
 import ./climbing
+import ./fixtures { offer }
 import ./garden { Garden }
-import ./point { Point }
 import ./posture
-import ./support { Material, Support }
+import ./support { Material }
 import ./vine { Vine }
 import ./wall
 
 fn length_at(vine: Vine, index: Int) -> F64 {
   (from, to) = (vine.joints[index - 1].at, vine.joints[index].at)
   (to.x - from.x).hypot(to.y - from.y)
-}
-
-// A support starts at a tip, since one that's placed anywhere would seldom be found.
-pub fn offer(garden: Garden, edit rng: Rng) -> Support {
-  vines = garden.balcony.vines
-  tip = wall.nearest_fixing(vines[rng.below(vines.size)].tip().at)
-  end = tip.plus(Point(F64(rng.below(100) - 50), F64(rng.below(110) - 40)))
-  Support(Material.all[rng.below(3)], tip, wall.nearest_fixing(end))
 }
 
 // Tries to refit a support that a vine is on, and returns whether it did.

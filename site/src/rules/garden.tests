@@ -1,3 +1,4 @@
+import ./fixtures { flower_count, stem_length }
 import ./support { Material }
 
 pub fn grow_days(edit garden: Garden, days: Int, is_watered: Bool = true) {
@@ -104,14 +105,16 @@ test "a dry vine stops growing, and goes on when it's watered" {
   grow_days(edit garden, 1, is_watered: false)
   garden.pour(4)
   grow_days(edit garden, 1, is_watered: false)
-  for i, vine in garden.balcony.vines { expect (vine.length() > before[i].length()) == (i == 4) }
+  for i, vine in garden.balcony.vines {
+    expect (stem_length(vine) > stem_length(before[i])) == (i == 4)
+  }
 }
 
 test "with nothing to climb there are flowers but no seeds, and the year begins again" {
   var garden = with_trellis([])
   spring_vines = garden.balcony.vines
   grow_days(edit garden, 10)
-  expect garden.balcony.vines.all(vine => vine.flower_count() > 0) and garden.seed_count() == 0
+  expect garden.balcony.vines.all(vine => flower_count(vine) > 0) and garden.seed_count() == 0
   garden.replant()
   expect (garden.year(), garden.age) == (1, 0) and garden.balcony.vines == spring_vines
 }
@@ -160,7 +163,7 @@ test "a strong grip climbs more slowly" {
   grow_days(edit garden, 1)
 
   // Each was 28 cm long, and grew 2 cm in every 15 or 21 of the day's 420 ticks.
-  expect garden.balcony.vines.map(vine => vine.length()) == [84.0, 68.0]
+  expect garden.balcony.vines.map(stem_length) == [84.0, 68.0]
 }
 
 test "any one of a dozen supports can be taken down, and the others keep their holds" {

@@ -1,15 +1,15 @@
 import ./balcony { Seed }
+import ./fixtures { flower_count, stem_length, upright }
 import ./genes { Family }
+
+// Most supports here go almost to the roof.
+const top = 200.0
 
 // One vine, whose root is at (135, 22).
 fn planted(family: Family, reach: genes.Reach = 30, grip: genes.Grip = 3) -> Balcony {
   var balcony = Balcony()
   balcony.sow([Seed { pot: 2, genes: Genes { family, reach, grip } }])
   balcony
-}
-
-fn upright(material: Material, x: F64, from: F64 = 10.0, to: F64 = 200.0) -> Support {
-  Support(material, Point(x, from), Point(x, to))
 }
 
 fn grow(edit balcony: Balcony, segments: Int) {
@@ -28,7 +28,7 @@ test "each habit climbs its own support, and strays past the other's" {
     (Family.sweet_pea, Material.pole, false),
   )
   var balcony = planted(family)
-  balcony.add(upright(material, each(125.0, 135.0, 147.0)))
+  balcony.add(upright(material, each(125.0, 135.0, 147.0), to: top))
   grow(edit balcony, 70)
   expect first_activity(balcony) == (if climbs { :climbing(material) } else { :straying })
   expect (balcony.vines[0].tip().at.y > 115.0) == climbs
@@ -38,7 +38,7 @@ test "a long reach crosses a gap that a short one can't" {
   (reach, crosses) = each((20, false), (56, true))
   var balcony = planted(:runner_bean, reach: reach)
   balcony.add(upright(:pole, 135.0, to: 60.0))
-  balcony.add(upright(:pole, 140.0, from: 92.0))
+  balcony.add(upright(:pole, 140.0, from: 92.0, to: top))
   grow(edit balcony, 70)
   expect balcony.vines[0].joints.any(joint => joint.holds(1)) == crosses
 }
@@ -71,13 +71,13 @@ test "a vine always goes on along a support that's tied to the end of its own" {
 
 test "a vine whose pole is taken falls with every segment, and can climb another" {
   var balcony = planted(:morning_glory)
-  balcony.add(upright(:pole, 138.0))
+  balcony.add(upright(:pole, 138.0, to: top))
   grow(edit balcony, 60)
   balcony.remove(0)
   grow(edit balcony, 10)
-  expect balcony.vines[0].length() == 140.0
+  expect stem_length(balcony.vines[0]) == 140.0
   expect balcony.vines[0].tip().at.y < 45.0
-  balcony.add(upright(:pole, balcony.vines[0].tip().at.x))
+  balcony.add(upright(:pole, balcony.vines[0].tip().at.x, to: top))
   grow(edit balcony, 10)
   expect first_activity(balcony) == :climbing(:pole)
 }
@@ -86,20 +86,20 @@ test "a short reach flowers more thickly" {
   // Joints 24 to 86 can flower, and they do so at every sixth or every ninth.
   (reach, flowers) = each((32, 11), (56, 7))
   var balcony = planted(:sweet_pea, reach: reach)
-  balcony.add(upright(:string, 135.0))
+  balcony.add(upright(:string, 135.0, to: top))
   grow(edit balcony, 90)
-  expect balcony.vines[0].flower_count() == flowers
+  expect flower_count(balcony.vines[0]) == flowers
 }
 
 test "two vines on one string have fewer flowers than they would apart" {
   var balcony = planted(:sweet_pea, reach: 32)
   seed = Seed { pot: 2, genes: balcony.vines[0].genes }
   balcony.sow([seed, seed])
-  balcony.add(upright(:string, 135.0))
+  balcony.add(upright(:string, 135.0, to: top))
   grow(edit balcony, 90)
 
   // Alone, each would have 11. Together they take turns.
-  expect balcony.vines.map(vine => vine.flower_count()) == [8, 8]
+  expect balcony.vines.map(flower_count) == [8, 8]
 }
 
 // A support is offered near the tip, since one that's placed anywhere would seldom be found.

@@ -1,5 +1,5 @@
 import json
-import ../helpers { played_for }
+import ./fixtures { first_plan, keep_spares, played_for, spare_of }
 import ./garden { Garden, at_harvest, end_season }
 import ./genes { Genes }
 import ./point { Point }
@@ -23,16 +23,13 @@ fn marked(garden: Garden) -> List<Int> {
   seeds.map(seed => seed.pot + 1)
 }
 
-const first_plan: List<Text> = [
-  "1 morning_glory 36/6", "2 morning_glory 34/4", "3 honeysuckle 42/2", "4 passionflower 28/5",
-  "5 passionflower 32/3", "6 snake_gourd 38/7",
-]
+fn first_lines() -> List<Text> { wall.pots.map(pot => line(pot, first_plan[pot])) }
 
 test "a plan that isn't changed gives the year that sowing gave before there were plans" {
   var garden = played_for(10)
-  expect planned(garden) == first_plan and marked(garden) == [2, 5]
+  expect planned(garden) == first_lines() and marked(garden) == [2, 5]
   garden.replant()
-  expect growing(garden) == first_plan
+  expect growing(garden) == first_lines()
   expect garden.shadow.edge.size == 24
   expect garden.shadow.edge[22] == Point(333.0, 124.0)
 }
@@ -86,17 +83,6 @@ test "a saved plan is refused if it would sow a seed twice" {
   saved = json.encode(at_harvest([1]))
   expect json.try_decode<Garden>(saved.replace("[0,1,2,3,4,5]", "[1,0,2,3,4,5]")) is not none
   expect json.try_decode<Garden>(saved.replace("[0,1,2,3,4,5]", "[0,0,2,3,4,5]")) is none
-}
-
-fn spare_of(garden: Garden, parent: Pot) -> Spare {
-  garden.spares().first_where(spare => spare.parent == parent) else panic("it offers none")
-}
-
-pub fn keep_spares(edit garden: Garden, parents: [Pot]) -> ignorable List<Spare> {
-  kept = parents.map(parent => spare_of(garden, parent))
-  for spare in kept { garden.revise(:keep(spare)) }
-
-  kept
 }
 
 fn offering(counts: [Int]) -> List<Int> {
@@ -178,11 +164,11 @@ test "a third pot from the tin is refused, but a planned seed can move, or take 
   expect garden == before
 
   garden.revise(:put(pea, 0))
-  expect planned(garden)[..2] == [line(0, pea.genes), first_plan[1]]
+  expect planned(garden)[..2] == [line(0, pea.genes), line(1, first_plan[1])]
   garden.revise(:put(bean, 4))
   garden.revise(:put(pea, 4))
   garden.revise(:take_out(pea))
-  expect planned(garden) == first_plan and garden.plan.tin == [pea, honeysuckle, bean]
+  expect planned(garden) == first_lines() and garden.plan.tin == [pea, honeysuckle, bean]
 }
 
 test "the tin's seeds can fill empty pots" {

@@ -1,8 +1,7 @@
 import json
-import random { Rng }
-import ../helpers { played_for }
+import random
 import ./balcony { Balcony, Seed }
-import ./games { offer }
+import ./fixtures { any_morning, hold_count, newest_id, refusal_of, second_year, upright }
 import ./garden { Garden, Refusal, grow_days, sown_with, tall, with_stack, with_trellis }
 import ./genes { Family, Genes, Grip, Reach }
 import ./growth
@@ -10,13 +9,9 @@ import ./point { Point }
 import ./support { Material, Support }
 import ./wall { Pot }
 
-fn newest(garden: Garden) -> Int {
-  garden.balcony.supports.keys().max() else panic("a bare wall")
-}
-
 // A support that's above every seedling's ring.
 fn high(material: Material, length: F64 = 60.0) -> Support {
-  Support(material, Point(60.0, 100.0), Point(60.0, 100.0 + length))
+  upright(material, 60.0, from: 100.0, to: 100.0 + length)
 }
 
 test "a refit keeps both ends, and makes the support the newest and one of today's" {
@@ -43,7 +38,7 @@ test "with none left today, only today's supports can be refitted, however full 
   before = garden
   expect garden.refit(5, :cane) fails Refusal.none_left_today
   expect garden == before
-  expect garden.refit(newest(garden), :string)
+  expect garden.refit(newest_id(garden), :string)
   expect (garden.balcony.supports.size, garden.supports_left()) == (60, 0)
 }
 
@@ -161,8 +156,7 @@ test "wherever a vine has got to, a refit leaves its stem still, and it climbs o
 
 // In the second year, the snake gourd in pot 6 has climbed the newest support, which is a pole.
 fn gourd_on_a_pole() -> Garden {
-  var garden = played_for(10)
-  garden.replant()
+  var garden = second_year()
   expect garden.refit(id_with_foot(garden, Point(288.0, 24.0)), :pole)
   grow_days(edit garden, 3)
   garden
@@ -179,21 +173,17 @@ fn five_seconds_later(take garden: Garden) -> Garden {
   garden
 }
 
-fn hold_count(garden: Garden, index: Int) -> Int {
-  garden.balcony.vines[index].joints.count(joint => joint.hold is not none)
-}
-
 test "a pole can't become a string that the snake gourd's stem would fall away from" {
   var garden = gourd_on_a_pole()
   before = garden
-  expect garden.refit(newest(garden), :string) fails Refusal.would_slip_or_sag(5)
+  expect garden.refit(newest_id(garden), :string) fails Refusal.would_slip_or_sag(5)
   expect garden == before and garden.supports_left() == 3
 }
 
 test "the same pole can become a cane, where some holds let go but the stem stays put" {
   before = gourd_on_a_pole()
   var garden = copy before
-  expect garden.refit(newest(garden), :cane)
+  expect garden.refit(newest_id(garden), :cane)
   expect garden.supports_left() == 2 and hold_count(garden, 5) < hold_count(before, 5)
   expect five_seconds_later(garden).balcony.vines[5].joints.map(joint => joint.at)
     == five_seconds_later(before).balcony.vines[5].joints.map(joint => joint.at)
@@ -225,25 +215,6 @@ fn harmed_by(garden: Garden, id: Int, material: Material) -> List<Pot> {
   harmed
 }
 
-// Three vines that can grip anything, after some days of cuts and neglect that leave them slack.
-pub fn any_morning(edit rng: Rng) -> Garden {
-  var garden = sown_with([Pot(1), Pot(2), Pot(4)].map(pot => Seed {
-    pot,
-    genes: Genes { family: Family.all[rng.below(6)], reach: 20 + rng.below(37), grip: 7 },
-  }))
-
-  for _ in 0..=rng.below(9) {
-    for _ in 0..rng.below(4) {
-      garden.place(offer(garden, edit rng)) catch :too_short {}
-    }
-
-    if rng.chance(0.3) { garden.remove(rng.below(garden.balcony.next_support_id + 1)) }
-    grow_days(edit garden, 1)
-  }
-
-  garden
-}
-
 test "in any garden, a refit is refused as too thin just if a stem would come off or lie otherwise" {
   set_time_limit(120s)
   var rng = random.new(each(0..4)), refused = 0, loosened = 0
@@ -263,10 +234,6 @@ test "in any garden, a refit is refused as too thin just if a stem would come of
   }
 
   expect refused > 10 and loosened > 10
-}
-
-fn upright(material: Material, x: F64) -> Support {
-  Support(material, Point(x, 10.0), Point(x, 85.0))
 }
 
 // A bean with grip 4, whose ring was green for pole 0. Its tip has yet to come round.
@@ -312,9 +279,9 @@ test "refits can't put a promised hold off for more than a day" {
   while garden.balcony.vines[0].tip().hold is none {
     if ticks_until_held(garden) == 1 {
       expect garden.refit(other, :pole)
-      other = newest(garden)
+      other = newest_id(garden)
       if (garden.refit(grippable, :string) catch :promised(1) { false }) {
-        (grippable, other) = (other, newest(garden))
+        (grippable, other) = (other, newest_id(garden))
         swaps += 1
       }
     }
@@ -357,11 +324,6 @@ fn model_refusal(wall: [Standing], place: Int, material: Material, day: Int) -> 
   }
 
   if material != :cane and support.head.y - support.foot.y >= 80.5 { :too_long } else { none }
-}
-
-pub fn refusal_of(edit garden: Garden, id: Int, material: Material) -> Refusal? {
-  _ = garden.refit(id, material) catch refusal { return refusal }
-  none
 }
 
 test "a season of placing, cutting and refitting agrees with a model that dates each support" {
@@ -423,14 +385,13 @@ test "a season of placing, cutting and refitting agrees with a model that dates 
 
 test "a seedling takes a refitted string within the day, wherever its tip had circled to" {
   set_time_limit(120s)
-  var morning = played_for(10)
-  morning.replant()
+  var morning = second_year()
   pole = id_with_foot(morning, Point(232.0, 10.0))
   for _ in 0..17 {
     var garden = copy morning
     expect garden.refit(pole, :string)
     grow_days(edit garden, 1)
-    expect garden.balcony.vines[4].is_on(newest(garden))
+    expect garden.balcony.vines[4].is_on(newest_id(garden))
     for _ in 0..10 { morning.sway() }
   }
 }

@@ -2,6 +2,7 @@ import json
 import math { tau }
 import random { Rng }
 import ./balcony { Seed }
+import ./fixtures { between, hold_count, upright }
 import ./garden { Garden, grow_days, sown_with }
 import ./wall
 import ./support { Material }
@@ -37,10 +38,6 @@ fn is_green(garden: Garden, index: Int, draft: Support) -> Bool {
   garden.promised_by(draft).has(garden.balcony.vines[index].pot)
 }
 
-fn upright(material: Material, x: F64) -> Support {
-  Support(material, Point(x, 10.0), Point(x, 85.0))
-}
-
 fn second_morning() -> Garden {
   var garden = Garden(1)
   grow_days(edit garden, 1)
@@ -71,7 +68,7 @@ test "a pole through a drooping vine's ring turns it green, and is taken" {
 
 test "on any new balcony, the README's first pole turns pot 1's ring green, and is taken" {
   set_time_limit(120s)
-  pole = Support(:pole, Point(44.0, 24.0), Point(44.0, 90.0))
+  pole = between(:pole, (44, 24), (44, 90))
 
   // Luck gives the morning glory one of eight reaches and four grips, and each pair is tried.
   var tried = Set<(Int, Int)>(), luck: u32 = 0
@@ -121,10 +118,6 @@ fn drawn_near(ring: Ring, edit rng: Rng) -> Support {
   Support(Material.all[rng.below(3)], wall.nearest_fixing(from), wall.nearest_fixing(to))
 }
 
-fn hold_count(garden: Garden) -> Int {
-  garden.balcony.vines[0].joints.count(joint => joint.hold is not none)
-}
-
 test "a green ring's tip takes hold within a day, whatever else is done but a cut" (
   seed: Seed,
   luck: u32,
@@ -142,7 +135,7 @@ test "a green ring's tip takes hold within a day, whatever else is done but a cu
     (reload_at, water_at, place_at) = (rng.below(200), rng.below(200), rng.below(200))
     refits_at = List.filled_by(rng.below(4), _ => rng.below(200))
     for tick in 0..420 {
-      if hold_count(garden) > hold_count(before) { break }
+      if hold_count(garden, 0) > hold_count(before, 0) { break }
       if tick == reload_at { garden = json.decode<Garden>(json.encode(garden)) }
       if tick == water_at { garden.pour(seed.pot) }
       if tick == place_at {
@@ -161,7 +154,7 @@ test "a green ring's tip takes hold within a day, whatever else is done but a cu
       if rng.chance(share_grown) { garden.grow() } else { garden.sway() }
     }
 
-    expect hold_count(garden) > hold_count(before)
+    expect hold_count(garden, 0) > hold_count(before, 0)
   }
 }
 

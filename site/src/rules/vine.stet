@@ -144,10 +144,6 @@ pub fn Vine.new(pot: Pot, genes: Genes) -> Vine {
 
 pub fn Vine.tip(self) -> Joint { @joints[@joints.size - 1] }
 
-pub fn Vine.length(self) -> F64 { F64(@joints.size - 1) * segment_length }
-
-pub fn Vine.flower_count(self) -> Size { @joints.count(joint => joint.flower is not none) }
-
 pub fn Vine.seed_count(self) -> Size {
   // The harvest's claims call this, so they'd miss it if an unripe flower were counted.
   claim result == @joints.count(joint => joint.flower == ripening_ticks)
