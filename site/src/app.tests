@@ -1,6 +1,6 @@
 import json
-import test_tabs { css, open_tab, wait }
-import ./helpers { click_at, date, drag, open_game, saved_garden }
+import test_tabs { css, wait }
+import ./helpers { click_at, date, drag, open_as_saved, open_game, saved_garden }
 import ./rules/fixtures { played_for }
 import ./rules/garden { Garden }
 
@@ -32,8 +32,7 @@ test "a day can be paused, and goes on from where it was" {
 test "a day that's left half grown is kept, and a second tab follows the first" {
   set_time_limit(120s)
   tab = open_game(garden: played_for(3))
-  other = open_tab("/")
-  other.set_frame_rate(4)
+  other = open_as_saved()
   tab.click("Fast")
   tab.click("Grow a day")
   wait(3s)
@@ -82,8 +81,7 @@ test "a hold that's taken while the day stands still outlasts a reload" {
 
 test "after any move, leaving saves the time since, and a tab that only watched saves nothing" {
   set_time_limit(120s)
-  tabs = [open_game(), open_tab("/")]
-  tabs[1].set_frame_rate(4)
+  tabs = [open_game(), open_as_saved()]
   for turn, move in ["place", "grow", "water", "cut", "pause"] {
     (player, watcher) = (tabs[turn % 2], tabs[1 - turn % 2])
     match move {

@@ -1,19 +1,19 @@
-// A double click whose first half takes a button away, so that its second lands on the wall.
+// The rest of a double click is ignored, whether its first half made a cut, or took a button away
+// and left the wall under the pointer.
 import json
 import random
 import test_tabs { BrowserTab, css, wait }
 import ./helpers {
-  allowance, click_at, click_pixel, date, drag, lift, middle_of, open_in_window, place_at_pixel,
-  press_pixel, saved_garden, scroll_to_end, slide_to_pixel,
+  allowance, canvas, click_at, click_pixel, date, drag, lift, middle_of, move_to, open_game,
+  open_in_window, place_at_pixel, press_pixel, saved_garden, scroll_to_end, slide_to_pixel,
+  standing_ids, touch_at, trellis,
 }
 import ./rules/fixtures { played_for }
-import ./rules/garden { Garden, with_stack }
+import ./rules/garden { Garden, with_stack, with_trellis }
 import ./rules/point { Point }
 import ./rules/support { Support }
 
 with test_tabs
-
-fn trellis(tab: BrowserTab) -> List<Support> { saved_garden(tab).balcony.supports.values() }
 
 test "a press repeats a cut if it's under half a second and under 5 cm from it" {
   var cuts = RecentClicks.on_the_wall()
@@ -29,6 +29,73 @@ test "a press repeats a click if it's under half a second and under 30 pixels fr
   expect clicks.are_repeated_by(Point(518.0, 323.9), 1499.0)
   expect not clicks.are_repeated_by(Point(518.0, 324.0), 1000.0)
   expect not clicks.are_repeated_by(Point(500.0, 300.0), 1500.0)
+}
+
+// Pole 2 is at 60 and pole 3 at 67, so the shears reach both from between them.
+fn close_poles() -> BrowserTab {
+  var garden = with_trellis([])
+  for x in [60.0, 67.0] {
+    garden.place(Support(:pole, Point(x, 100.0), Point(x, 170.0)))
+  }
+
+  tab = open_game(garden: garden)
+  tab.click("Shears")
+  tab
+}
+
+test "a double click of the shears cuts once, and a later click cuts again" {
+  tab = close_poles()
+  click_at(tab, (61, 140))
+  wait(150ms)
+  click_at(tab, (61, 140))
+  expect standing_ids(tab) == [3]
+  wait(450ms)
+  click_at(tab, (61, 140))
+  expect standing_ids(tab) == []
+}
+
+test "two quick clicks of the shears in different places cut twice" {
+  tab = close_poles()
+  click_at(tab, (61, 140))
+  wait(150ms)
+  click_at(tab, (67, 110))
+  expect standing_ids(tab) == []
+}
+
+test "in any run of presses, the shears ignore just those that closely follow a cut" {
+  set_time_limit(5m)
+  tab = open_game(garden: with_stack(Support(:pole, Point(60.0, 100.0), Point(60.0, 170.0)), 40))
+  tab.click("Shears")
+
+  // Each cut is its time in milliseconds, and its height on the stack.
+  var rng = random.new(each(0..2)), now = 0, cuts = List<(Int, Int)>()
+  heights = [140, 140, 144, 146, 120]
+  for _ in 0..40 {
+    (pause, held) = ([0, 100, 150, 250, 400][rng.below(5)], [0, 0, 100, 300][rng.below(4)])
+    (from, by) = (heights[rng.below(5)], ["mouse", "mouse", "finger", "enter"][rng.below(4)])
+    to = if by == "mouse" and held > 0 { heights[rng.below(5)] } else { from }
+    wait(Duration.from_ms(pause))
+    now += pause
+    is_ignored =
+      by != "enter" and cuts.any(((time, height)) => now - time < 500 and (from - height).abs() < 5)
+    if by == "finger" { touch_at(tab, (61, from)) } else { move_to(tab, (61, from)) }
+    if by == "mouse" { tab.pointer_down() }
+    wait(Duration.from_ms(held))
+    now += held
+    match by {
+      "finger" => tab.finger_up()
+      "enter" => tab.press_in(canvas, "enter")
+      else => {
+        move_to(tab, (61, to))
+        tab.pointer_up()
+      }
+    }
+
+    if not is_ignored { cuts.push((now, to)) }
+    expect standing_ids(tab).size == 40 - cuts.size
+  }
+
+  expect 20 < cuts.size < 36
 }
 
 test "a double click on the tin's Close button cuts nothing, but a third click does" {

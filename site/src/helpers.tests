@@ -1,14 +1,18 @@
 // The steps and questions that page tests share. Their sample gardens are in rules/fixtures.tests.
 import json
-import test_tabs { BrowserTab, css, open_blank_tab, wait }
+import test_tabs { BrowserTab, css, open_blank_tab, open_tab, wait }
 import ./rules/fixtures { first_plan, point_of }
 import ./rules/garden { Garden }
 import ./rules/genes { Family }
 import ./rules/point { Point }
+import ./rules/support { Support }
 import ./rules/wall
 
 pub const canvas = css("#balcony")
 const page = css("html")
+
+// Every frame has to be drawn, so a low rate keeps a long wait quick.
+const frames_per_second = 4
 
 pub fn open_game(garden: Garden = Garden(1), on_phone: Bool = false) -> BrowserTab {
   open_in_window(garden, if on_phone { (360, 740) } else { (1280, 800) }, by_touch: on_phone)
@@ -18,10 +22,17 @@ pub fn open_in_window(garden: Garden, size: (Int, Int), by_touch: Bool = false) 
   tab = open_blank_tab()
   if by_touch { tab.add_touch_screen() }
   tab.resize(size.0, size.1)
-  tab.set_frame_rate(4)
+  tab.set_frame_rate(frames_per_second)
   tab.store(:local, "garden", json.encode(garden))
   tab.visit("/")
   wait(500ms)
+  tab
+}
+
+// Opens the page on whatever is saved, as a second tab or a first visit does.
+pub fn open_as_saved() -> BrowserTab {
+  tab = open_tab("/")
+  tab.set_frame_rate(frames_per_second)
   tab
 }
 
@@ -31,9 +42,30 @@ pub fn saved_garden(tab: BrowserTab) -> Garden {
   json.decode<Garden>(tab.stored(:local, "garden") else "")
 }
 
+// The saved supports, and their ids.
+pub fn trellis(tab: BrowserTab) -> List<Support> { saved_garden(tab).balcony.supports.values() }
+
+pub fn standing_ids(tab: BrowserTab) -> List<Int> {
+  saved_garden(tab).balcony.supports.keys().sorted()
+}
+
 pub fn allowance(tab: BrowserTab) -> Text { tab.texts(css(".allowance")).join("") }
 
 pub fn advice(tab: BrowserTab) -> Text { tab.texts(css(".advice")).join("") }
+
+pub fn notice_count(tab: BrowserTab) -> Int { tab.count(css(".toast")) }
+
+// Makes a move that has to change nothing, and to bring up `notice` if one is given. Time passes
+// first, so that even a needless save would show in the clock.
+pub fn expect_no_change(tab: BrowserTab, move: fn(), notice: Str? = none) {
+  seeds = css(".seed-list li")
+  (saved, left, shown) = (saved_garden(tab), allowance(tab), tab.texts(seeds))
+  if notice is some(words) { expect not tab.is_visible(words) }
+  wait(250ms)
+  move()
+  if notice is some(words) { expect tab.is_visible(words) }
+  expect saved_garden(tab) == saved and allowance(tab) == left and tab.texts(seeds) == shown
+}
 
 // Opens a menu of pots, and picks one. Pots are numbered from 1.
 pub fn choose_pot(tab: BrowserTab, menu: Str, pot: Int) {

@@ -1,7 +1,7 @@
 import json
-import test_tabs { css, open_tab, wait }
+import test_tabs { css, wait }
 import ./helpers {
-  canvas, card_rows, click_at, first_rows, marked_pots, open_game, seed_rows, swap,
+  canvas, card_rows, click_at, first_rows, marked_pots, open_as_saved, open_game, seed_rows, swap,
 }
 import ./rules/fixtures { played_for }
 import ./rules/garden { at_harvest }
@@ -50,8 +50,7 @@ test "the marks follow a swap and a cut, and outlast a reload" {
 
 test "an empty pot can be swapped, and another tab follows the plan and can start it again" {
   tab = open_game(garden: at_harvest([0, 0, 0, 0, 0, 1]))
-  other = open_tab("/")
-  other.set_frame_rate(4)
+  other = open_as_saved()
   before = seed_rows(tab, "plan")
   swap(tab, 1, 6)
   wait(500ms)

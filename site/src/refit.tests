@@ -1,7 +1,8 @@
 // Refit, as the gardener uses it. Its rules are tried more closely in rules/refit.tests.
-import test_tabs { BrowserTab, css, open_tab, wait }
+import test_tabs { BrowserTab, css, wait }
 import ./helpers {
-  advice, allowance, canvas, click_at, color_at, drag, move_to, open_game, saved_garden, touch_at,
+  advice, allowance, canvas, click_at, color_at, drag, expect_no_change, move_to, notice_count,
+  open_as_saved, open_game, saved_garden, touch_at, trellis,
 }
 import ./rules/aiming
 import ./rules/fixtures { between, newest_id, played_for, second_year }
@@ -10,8 +11,6 @@ import ./rules/point { Point }
 import ./rules/support { Material, Support }
 
 with test_tabs
-
-fn trellis(tab: BrowserTab) -> Map<Int, Support> { saved_garden(tab).balcony.supports }
 
 fn newest_support(tab: BrowserTab) -> Support {
   garden = saved_garden(tab)
@@ -29,21 +28,10 @@ fn water_and_grow(tab: BrowserTab) {
   wait(3s)
 }
 
-fn notices(tab: BrowserTab) -> Int { tab.count(css(".toast")) }
-
-// Time passes first, so that even a needless save would show in the clock.
-fn expect_no_change(tab: BrowserTab, move: fn()) {
-  (before, left) = (saved_garden(tab), allowance(tab))
-  wait(250ms)
-  move()
-  expect saved_garden(tab) == before and allowance(tab) == left
-}
-
 test "a pole becomes a string, in every tab and after a reload, and a passionflower takes it" {
   set_time_limit(120s)
   tab = open_game(garden: second_year())
-  other = open_tab("/")
-  other.set_frame_rate(4)
+  other = open_as_saved()
   refit(tab, :string, (235, 50))
   expect allowance(tab) == "2 of 3 left today" and allowance(other) == "2 of 3 left today"
   other.close()
@@ -65,7 +53,7 @@ test "a support uses one of today's however often it's refitted, and the shears 
   }
 
   expect_no_change(tab, () => click_at(tab, (80, 160)))
-  expect notices(tab) == 0
+  expect notice_count(tab) == 0
   tab.click("Shears")
   click_at(tab, (80, 160))
   expect allowance(tab) == "3 of 3 left today" and trellis(tab).size == 16
@@ -81,8 +69,11 @@ test "once today's are used up, only one of today's can be refitted" {
   tab.click("String")
   drag(tab, (170, 110), (170, 140))
   expect allowance(tab) == "0 of 3 left today"
-  expect_no_change(tab, () => refit(tab, :pole, (171, 169)))
-  expect tab.is_visible("That's all of today's supports. Each morning brings three more.")
+  expect_no_change(
+    tab,
+    () => refit(tab, :pole, (171, 169)),
+    notice: "That's all of today's supports. Each morning brings three more.",
+  )
   string = newest_support(tab)
   refit(tab, :cane, (170, 125))
   expect newest_support(tab) == Support { ..string, material: :cane } and string.material == :string
@@ -93,9 +84,10 @@ test "a cane of 81 cm stays a cane, and one of 80 can be anything" {
   tab = open_game(garden: second_year())
   tab.click("Cane")
   drag(tab, (270, 90), (270, 171))
-  expect_no_change(tab, () => refit(tab, each(Material.pole, Material.string), (270, 130)))
-  expect tab.is_visible(
-    "That's too long for a pole or a string. Over 80 cm, it can only be a cane."
+  expect_no_change(
+    tab,
+    () => refit(tab, each(Material.pole, Material.string), (270, 130)),
+    notice: "That's too long for a pole or a string. Over 80 cm, it can only be a cane.",
   )
   expect allowance(tab) == "2 of 3 left today"
   tab.click("Cane")
@@ -122,7 +114,7 @@ test "a support can be refitted with the keys alone" {
   expect newest_support(tab) == between(:pole, (296, 178), (222, 198))
   for _ in 0..5 { tab.press("shift+down") }
   expect_no_change(tab, () => tab.press("enter"))
-  expect notices(tab) == 0
+  expect notice_count(tab) == 0
 }
 
 test "a passionflower keeps its five holds as its string becomes a cane, and climbs to the top" {
@@ -143,8 +135,11 @@ test "a passionflower keeps its five holds as its string becomes a cane, and cli
 
 test "a full wall stops a new support, but not a refit" {
   tab = open_game(garden: with_stack(between(:pole, (60, 100), (60, 170)), 60))
-  expect_no_change(tab, () => drag(tab, (100, 100), (100, 150)))
-  expect tab.is_visible("The wall is full. Take something down with the shears.")
+  expect_no_change(
+    tab,
+    () => drag(tab, (100, 100), (100, 150)),
+    notice: "The wall is full. Take something down with the shears.",
+  )
   refit(tab, :cane, (60, 140))
   expect newest_support(tab) == between(:cane, (60, 100), (60, 170))
   expect trellis(tab).size == 60 and allowance(tab) == "2 of 3 left today"
@@ -153,8 +148,11 @@ test "a full wall stops a new support, but not a refit" {
 test "a refit is refused at the harvest" {
   set_time_limit(120s)
   tab = open_game(garden: played_for(10))
-  expect_no_change(tab, () => refit(tab, :cane, (235, 50)))
-  expect tab.is_visible("The season is over. Sow again, and then you can build.")
+  expect_no_change(
+    tab,
+    () => refit(tab, :cane, (235, 50)),
+    notice: "The season is over. Sow again, and then you can build.",
+  )
 }
 
 test "a refit that would lose a vine its hold, or a tip its promise, names the pot" {
@@ -162,13 +160,22 @@ test "a refit that would lose a vine its hold, or a tip its promise, names the p
 
   // The tip is on the other side of its ring.
   drag(tab, (26, 24), (26, 90))
-  expect_no_change(tab, () => refit(tab, :string, (26, 60)))
-  expect tab.is_visible("The tip in pot 1 has been promised a hold, and would miss it.")
+  expect_no_change(
+    tab,
+    () => refit(tab, :string, (26, 60)),
+    notice: "The tip in pot 1 has been promised a hold, and would miss it.",
+  )
   wait(4s)
-  expect_no_change(tab, () => click_at(tab, (26, 60)))
-  expect tab.is_visible("The vine in pot 1 is on that, and can't grip the new material.")
-  expect_no_change(tab, () => refit(tab, :cane, (26, 60)))
-  expect tab.is_visible("The vine in pot 1 would slip off something so thin.")
+  expect_no_change(
+    tab,
+    () => click_at(tab, (26, 60)),
+    notice: "The vine in pot 1 is on that, and can't grip the new material.",
+  )
+  expect_no_change(
+    tab,
+    () => refit(tab, :cane, (26, 60)),
+    notice: "The vine in pot 1 would slip off something so thin.",
+  )
 }
 
 test "a pole that a snake gourd would fall away from stays a pole, though it can be a cane" {
@@ -177,8 +184,11 @@ test "a pole that a snake gourd would fall away from stays a pole, though it can
   expect garden.refit(aiming.support_at(Point(294.0, 62.0), garden.balcony.supports) else -1, :pole)
   grow_days(edit garden, 3)
   tab = open_game(garden: garden)
-  expect_no_change(tab, () => refit(tab, :string, (294, 62)))
-  expect tab.is_visible("The vine in pot 6 would slip off something so thin.")
+  expect_no_change(
+    tab,
+    () => refit(tab, :string, (294, 62)),
+    notice: "The vine in pot 6 would slip off something so thin.",
+  )
   expect newest_support(tab) == between(:pole, (288, 24), (300, 100))
     and allowance(tab) == "3 of 3 left today"
   refit(tab, :cane, (294, 62))
@@ -196,8 +206,12 @@ test "a vine that has climbed on from its one hold blocks a refit, and nobody is
   grow_days(edit garden, each(2, 7))
   expect garden.balcony.vines[0].joints.count(joint => joint.holds(2)) == 1
   tab = open_game(garden: garden)
-  expect_no_change(tab, () => refit(tab, :cane, (37, 28)))
-  expect tab.is_visible("The vine in pot 1 would slip off something so thin.") and notices(tab) == 1
+  expect_no_change(
+    tab,
+    () => refit(tab, :cane, (37, 28)),
+    notice: "The vine in pot 1 would slip off something so thin.",
+  )
+  expect notice_count(tab) == 1
 }
 
 fn one_pole() -> Garden { with_stack(between(:pole, (60, 100), (60, 170)), 1) }

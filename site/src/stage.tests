@@ -1,8 +1,8 @@
 import json
-import test_tabs { css, open_tab, wait }
+import test_tabs { css, wait }
 import ./helpers {
-  allowance, canvas, click_at, color_at, color_at_point, date, drag, move_to, open_game,
-  saved_garden,
+  allowance, canvas, click_at, color_at, color_at_point, date, drag, move_to, open_as_saved,
+  open_game, saved_garden,
 }
 import ./rules/garden { Garden, grow_days, tall, with_trellis }
 import ./rules/sweep
@@ -13,8 +13,7 @@ const pole_brown = (154, 102, 60)
 
 test "the README's first day goes as it says, on a new balcony" {
   set_time_limit(120s)
-  tab = open_tab("/")
-  tab.set_frame_rate(4)
+  tab = open_as_saved()
   move_to(tab, (44, 24))
   tab.pointer_down()
   move_to(tab, (44, 90))

@@ -2,8 +2,8 @@
 import random
 import test_tabs { BoundingBox, BrowserTab, css, wait }
 import ./helpers {
-  advice, allowance, canvas, click_pixel, lift, open_in_window, pixel_at, press_pixel, saved_garden,
-  scroll_to_end, slide_to_pixel,
+  advice, allowance, canvas, click_pixel, lift, notice_count, open_in_window, pixel_at, press_pixel,
+  saved_garden, scroll_to_end, slide_to_pixel,
 }
 import ./rules/garden { Garden, grow_days, with_stack }
 import ./rules/point { Point }
@@ -28,7 +28,7 @@ test "on a large phone held sideways, a tap on a pot waters it" {
   tap_still_picture(tab, (35, 12))
   expect saved_garden(tab).water == [1260, 420, 420, 420, 420, 420]
   expect saved_garden(tab).balcony.supports.size == 2 and allowance(tab) == "3 of 3 left today"
-  expect tab.count(css(".toast")) == 0
+  expect notice_count(tab) == 0
 }
 
 test "on a large phone held sideways, two taps place a pole between them" {
@@ -113,7 +113,7 @@ test "with any tool, a press that doesn't move is a click where it began, even i
     slide_to_pixel(tab, pixel.plus(Point(1.0, 0.0)), by_touch: by_touch)
     slide_to_pixel(tab, pixel, by_touch: by_touch)
     lift(tab, by_touch: by_touch)
-    expect tab.count(css(".toast")) == 0
+    expect notice_count(tab) == 0
     if tool == "5" {
       expect saved_garden(tab).balcony.supports[4] == Support { ..pole, material: :cane }
     }

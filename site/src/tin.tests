@@ -1,7 +1,7 @@
-import test_tabs { BrowserTab, css, open_tab, wait }
+import test_tabs { BrowserTab, css, wait }
 import ./helpers {
-  canvas, card_rows, choose_pot, date, first_rows, keep, marked_pots, open_game, pots_saying,
-  saved_garden, seed_rows, swap,
+  canvas, card_rows, choose_pot, date, expect_no_change, first_rows, keep, marked_pots,
+  open_as_saved, open_game, pots_saying, saved_garden, seed_rows, swap,
 }
 import ./rules/fixtures { keep_spares, played_for }
 import ./rules/garden { Garden, at_harvest, end_season, grow_days }
@@ -23,15 +23,6 @@ fn look_in_tin(tab: BrowserTab) -> List<Text> {
   seen
 }
 
-// Makes a move that has to be refused with these words.
-fn expect_refused(tab: BrowserTab, why: Str, move: fn()) {
-  (saved, shown) = (saved_garden(tab), tab.texts(css(".seed-list li")))
-  expect not tab.is_visible(why)
-  move()
-  expect tab.is_visible(why)
-  expect saved_garden(tab) == saved and tab.texts(css(".seed-list li")) == shown
-}
-
 test "all six offer a spare, and those that aren't kept are lost" {
   tab = open_game(garden: played_for(10))
   expect on_offer(tab) == [1, 2, 3, 4, 5, 6]
@@ -51,7 +42,11 @@ test "a fifth seed is refused, and one that's thrown out is on offer again, with
   keep(tab, [1, 2, 3, 5])
   expect seed_rows(tab, "tin") == [0, 1, 2, 4].map(i => Text(spares[i][2..]))
   expect tab.is_visible("4 of 4 seeds") and on_offer(tab) == [4, 6]
-  expect_refused(tab, "The tin is full. Throw a seed out to make room.", () => keep(tab, [4]))
+  expect_no_change(
+    tab,
+    () => keep(tab, [4]),
+    notice: "The tin is full. Throw a seed out to make room.",
+  )
 
   // The next row moves up under the pointer, and has to stay.
   tab.double_click("Throw out seed 3, Honeysuckle")
@@ -73,7 +68,7 @@ test "two pots may come from the tin, and the marks and the line on shares follo
   choose_pot(tab, "Put in a pot: seed 2, Honeysuckle", 5)
   bean = "Put in a pot: seed 3, Runner bean"
   why = "Only two pots can come from the tin. Take one out, or put this in its place."
-  expect_refused(tab, why, () => choose_pot(tab, bean, 1))
+  expect_no_change(tab, () => choose_pot(tab, bean, 1), notice: why)
   choose_pot(tab, bean, 5)
   expect tin(tab) == ["Sweet pea", "Honeysuckle", "Runner bean"]
   expect tab.texts(css("#tin .badge")) == ["Pot 2", "Pot 5"]
@@ -147,7 +142,7 @@ test "a displaced seed gets the pot that the tin's seed leaves, and the plan can
   keep(tab, [2])
   choose_pot(tab, "Put in a pot: seed 1, Sweet pea", 2)
   why = "That seed is planned for a pot. Take it out of the pot first."
-  expect_refused(tab, why, () => tab.click("Throw out seed 1, Sweet pea"))
+  expect_no_change(tab, () => tab.click("Throw out seed 1, Sweet pea"), notice: why)
   wait(6s)
   swap(tab, 2, 6)
   tab.click("Take out of pot 6")
@@ -162,8 +157,7 @@ test "a displaced seed gets the pot that the tin's seed leaves, and the plan can
 
 test "two tabs share one tin, and a menu that's left open in one stays with its seed" {
   tab = open_game(garden: played_for(10))
-  other = open_tab("/")
-  other.set_frame_rate(4)
+  other = open_as_saved()
   keep(tab, [1, 2])
   keep(other, [3])
   tab.click("Put in a pot: seed 2, Sweet pea")

@@ -2,10 +2,11 @@ import json
 import random
 import test_tabs { BrowserTab, css, wait }
 import ./helpers {
-  advice, allowance, canvas, click_at, color_at, drag, move_to, open_game, saved_garden, touch_at,
+  advice, allowance, canvas, click_at, color_at, drag, move_to, notice_count, open_game,
+  saved_garden, standing_ids,
 }
 import ./rules/fixtures { played_for }
-import ./rules/garden { Garden, with_stack, with_trellis }
+import ./rules/garden { Garden, with_trellis }
 
 with test_tabs
 
@@ -18,8 +19,6 @@ fn two_poles() -> Garden {
 
   garden
 }
-
-fn standing(tab: BrowserTab) -> List<Int> { saved_garden(tab).balcony.supports.keys().sorted() }
 
 // A place is rounded on its way to a pixel and back.
 fn expect_placed(tab: BrowserTab, material: Material, foot: Point, head: Point) {
@@ -34,7 +33,7 @@ test "a second click in the same place drops the draft, and so does a right clic
   expect advice(tab) == "Now choose where its other end goes."
   wait(1s)
   if each(false, true) { tab.right_click(canvas) } else { click_at(tab, (102, 102)) }
-  expect tab.count(css(".toast")) == 0 and allowance(tab) == "3 of 3 left today"
+  expect notice_count(tab) == 0 and allowance(tab) == "3 of 3 left today"
   expect advice(tab)
     == "Drag up the wall through a seedling's dotted ring, and watch its tip take hold."
 }
@@ -96,23 +95,23 @@ test "taking up the shears in the middle of a drag drops the draft, and cuts not
   move_to(tab, (60, 100))
   tab.press("4")
   tab.pointer_up()
-  expect standing(tab) == [2, 3]
+  expect standing_ids(tab) == [2, 3]
 }
 
 test "Enter only shows the cursor if there was none, and then it cuts" {
   tab = open_game(garden: two_poles())
   tab.focus(canvas)
   for key in ["4", "enter"] { tab.press(key) }
-  expect standing(tab) == [2, 3]
+  expect standing_ids(tab) == [2, 3]
   tab.press("enter")
-  expect standing(tab) == [3]
+  expect standing_ids(tab) == [3]
 }
 
 test "Escape leaves the cursor where the keys have taken it" {
   tab = open_game(garden: two_poles())
   tab.focus(canvas)
   for key in ["shift+right", "enter", "escape", "4", "enter"] { tab.press(key) }
-  expect standing(tab) == [2]
+  expect standing_ids(tab) == [2]
 }
 
 // The poles that the picture marks in red.
@@ -157,7 +156,7 @@ test "in any mix of keys and mouse, a support goes only by a whole cut while it'
       }
     }
 
-    left = standing(tab)
+    left = standing_ids(tab)
     expect [2, 3].filter(id => not left.has(id)) == cut
     cuts += cut.size
     if left != [2, 3] {
@@ -181,72 +180,5 @@ test "a string that's tied over a pole can be taken back, and the pole stays" {
   if each(false, true) { click_at(tab, (35, 90)) }
   expect color_at(tab, (60, 90)).2 > 150
   click_at(tab, (60, 90))
-  expect standing(tab).has(3) and not standing(tab).has(4)
-}
-
-// Pole 2 is at 60 and pole 3 at 67, so the shears reach both from between them.
-fn close_poles() -> BrowserTab {
-  var garden = with_trellis([])
-  for x in [60.0, 67.0] {
-    garden.place(Support(:pole, Point(x, 100.0), Point(x, 170.0)))
-  }
-
-  tab = open_game(garden: garden)
-  tab.click("Shears")
-  tab
-}
-
-test "a double click of the shears cuts once, and a later click cuts again" {
-  tab = close_poles()
-  click_at(tab, (61, 140))
-  wait(150ms)
-  click_at(tab, (61, 140))
-  expect standing(tab) == [3]
-  wait(450ms)
-  click_at(tab, (61, 140))
-  expect standing(tab) == []
-}
-
-test "two quick clicks of the shears in different places cut twice" {
-  tab = close_poles()
-  click_at(tab, (61, 140))
-  wait(150ms)
-  click_at(tab, (67, 110))
-  expect standing(tab) == []
-}
-
-test "in any run of presses, the shears ignore just those that closely follow a cut" {
-  set_time_limit(5m)
-  tab = open_game(garden: with_stack(Support(:pole, Point(60.0, 100.0), Point(60.0, 170.0)), 40))
-  tab.click("Shears")
-
-  // Each cut is its time in milliseconds, and its height on the stack.
-  var rng = random.new(each(0..2)), now = 0, cuts = List<(Int, Int)>()
-  heights = [140, 140, 144, 146, 120]
-  for _ in 0..40 {
-    (pause, held) = ([0, 100, 150, 250, 400][rng.below(5)], [0, 0, 100, 300][rng.below(4)])
-    (from, by) = (heights[rng.below(5)], ["mouse", "mouse", "finger", "enter"][rng.below(4)])
-    to = if by == "mouse" and held > 0 { heights[rng.below(5)] } else { from }
-    wait(Duration.from_ms(pause))
-    now += pause
-    is_ignored =
-      by != "enter" and cuts.any(((time, height)) => now - time < 500 and (from - height).abs() < 5)
-    if by == "finger" { touch_at(tab, (61, from)) } else { move_to(tab, (61, from)) }
-    if by == "mouse" { tab.pointer_down() }
-    wait(Duration.from_ms(held))
-    now += held
-    match by {
-      "finger" => tab.finger_up()
-      "enter" => tab.press_in(canvas, "enter")
-      else => {
-        move_to(tab, (61, to))
-        tab.pointer_up()
-      }
-    }
-
-    if not is_ignored { cuts.push((now, to)) }
-    expect standing(tab).size == 40 - cuts.size
-  }
-
-  expect 20 < cuts.size < 36
+  expect standing_ids(tab).has(3) and not standing_ids(tab).has(4)
 }

@@ -315,7 +315,8 @@ test "a garden that was saved with a promise's end for every pot keeps just the 
 // The model's wall is a list of these, from the oldest to the newest.
 data Standing { support: Support, day: Int }
 
-// The ticket's rules for a bare wall, which needn't know about ids.
+// When README.md says that a refit is refused, on a wall that no vine is near. It needn't know
+// about ids.
 fn model_refusal(wall: [Standing], place: Int, material: Material, day: Int) -> Refusal? {
   support = wall[place].support
   if day == 10 { return :season_over }
