@@ -30,12 +30,6 @@ html, body, .game { background: #faf4e8; }
 
 .workspace { display: grid; gap: 0.55rem; }
 
-/* Unseen copies of the longest advice give this its height. If what's being said did, the page
-   would grow and shrink during a press, and move the picture under it. */
-.advice-room { position: relative; display: grid; font: italic 1.1rem/1.35 var(--font-heading); }
-.advice-room > span { grid-area: 1 / 1; visibility: hidden; }
-.advice { position: absolute; inset: 0 0 auto; margin: 0; color: #3c4a2e; }
-
 h1 { margin: 0; font-size: clamp(1.3rem, 5vw, 1.8rem); font-style: italic; color: #24512b; }
 
 /* The wall stays in view while a long plan scrolls past it. */

@@ -2,7 +2,7 @@ import widgets/dialog
 import widgets/shortcuts
 import widgets/toasts
 import widgets/tooltips
-import ./advice
+import ./advice { Advice }
 import ./cards { VineCards }
 import ./commands
 import ./daybar { DayBar }
@@ -35,29 +35,11 @@ view Page() {
     <div class="workspace">
       <Stage/>
       <Toolbar/>
-      <div class="advice-room">
-        for words in advice.longest { <span>{words}</span> }
-        <Advice/>
-      </div>
+      <Advice/>
     </div>
     if play.garden.is_over() { <HarvestPanel/> } else { <VineCards/> }
     <dialog.ConfirmDialog/>
     <toasts.ToastList/>
     <tooltips.Tooltips/>
   </main>
-}
-
-// While a day passes, this changes too often to be read aloud.
-view Advice() {
-  <p class="advice" aria-live={if play.is_growing { "off" } else { "polite" }}>
-    if tools.draft is some(draft) {
-      {advice.for_draft(draft, play.garden.balcony.vines)}
-    } else if tools.tool == :shears {
-      {advice.for_shears}
-    } else if tools.tool == :refit {
-      {advice.for_refit(tools.last_material)}
-    } else {
-      {advice.for_garden(play.garden)}
-    }
-  </p>
 }

@@ -5,8 +5,8 @@
 .allowance { margin: 0 auto 0 0; font-weight: 600; color: #6a5a44; }
 .water { background: #d7edfa; color: #134d70; }
 
-/* Refit has room for its longest name, so nothing moves when the material changes. */
-.refit::after { content: "Refit as string"; display: block; height: 0; visibility: hidden; }
+/* An unseen copy of Refit's longest label gives it its width. */
+.refit::after { content: attr(data-longest); display: block; height: 0; visibility: hidden; }
 
 .sample { height: 1.25rem; margin-inline: 0.2rem; border-radius: 3px; rotate: 25deg; }
 .sample-pole { width: 6px; background: #865632; }

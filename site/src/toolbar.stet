@@ -12,6 +12,12 @@ table purpose(material: Material) -> Str {
   :string => "For tendrils. Twiners need grip 7."
 }
 
+fn refit_label(material: Material) -> Text { "Refit as {material.name}" }
+
+// The button keeps room for this, so that nothing moves when the material changes.
+const longest_refit_label =
+  Material.all.map(refit_label).max_by(label => label.size) else panic("there are materials")
+
 pub view Toolbar() {
   live left = play.garden.supports_left()
 
@@ -41,7 +47,9 @@ pub view Toolbar() {
         on.click={tools.choose(:refit)}
       >
         <Icon name={icons.wrench}/>
-        <span class="refit">"Refit as {tools.last_material.name}"</span>
+        <span class="refit" data-longest={longest_refit_label}>
+          {refit_label(tools.last_material)}
+        </span>
       </button>
     </div>
     <p class="allowance">"{@left} of {supports_per_day} left today"</p>
