@@ -10,7 +10,7 @@ import ./effects
 import ./help { Help }
 import ./picture/scene
 import ./play
-import ./tin { TinContents }
+import ./tin { TinInSeason }
 import ./tools
 
 type Reading = almanac | tin | help
@@ -51,7 +51,7 @@ pub view Extras() {
   if @reading == :almanac {
     <Leaflet title="Almanac" on.close={@reading = none}><Almanac years={@harvests}/></Leaflet>
   } else if @reading == :tin {
-    <Leaflet title="Seed tin" on.close={@reading = none}><TinContents/></Leaflet>
+    <Leaflet title="Seed tin" on.close={@reading = none}><TinInSeason/></Leaflet>
   } else if @reading == :help {
     <Leaflet title="How to play" on.close={@reading = none}>
       <Help/>

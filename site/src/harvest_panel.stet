@@ -9,7 +9,7 @@ import ./rules/genes { Family }
 import ./rules/harvest
 import ./rules/vine { Vine }
 import ./rules/wall
-import ./tin { Spares, Tin }
+import ./tin { Spares, TinAtHarvest }
 import ./wording
 
 pub data Yield { pot: Int, family: Family, seeds: Int, pots_won: Int }
@@ -65,7 +65,7 @@ pub view HarvestPanel() {
       <Yields rows={yields(play.garden.balcony.vines)}/>
       <div class="part"><h3>"Spare seeds"</h3><Spares/></div>
     }
-    <div class="part"><h3>"The tin"</h3><Tin planned={@planned}/></div>
+    <div class="part"><h3>"The tin"</h3><TinAtHarvest planned={@planned}/></div>
     <div class="part"><h3>"The plan"</h3><PlannedPots seeds={@planned}/></div>
     if @seeds > 0 {
       <p class="verdict" aria-live="polite">

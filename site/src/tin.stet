@@ -37,7 +37,7 @@ pub view Spares() {
 }
 
 // The tin as it's seen during a season, with nothing to change it by.
-pub view TinContents() {
+pub view TinInSeason() {
   <div class="stack">
     <Fullness/>
     <SeedList id="tin-contents" aria-label="Seeds in the tin">
@@ -67,7 +67,8 @@ view GoodUntil(spare: Spare) {
   <span class="good-until">"Good until year {spare.good_until()}"</span>
 }
 
-pub view Tin(planned: List<Seed>) {
+// The tin as it's seen at a harvest, when its seeds can be planned or thrown out.
+pub view TinAtHarvest(planned: List<Seed>) {
   <Fullness/>
   <SeedList id="tin" aria-label="Seeds in the tin">
     for i, spare in play.garden.plan.tin key (spare.year, spare.parent) {

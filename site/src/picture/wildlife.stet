@@ -40,16 +40,16 @@ pub fn draw_swifts(pen: Pen, seconds: F64) {
   }
 }
 
-// A vine with four open flowers gets a bee, which visits them in turn.
+// Once four of a vine's flowers have set seed, a bee visits those four in turn.
 pub fn draw_bees(pen: Pen, garden: Garden, seconds: F64) {
   for vine in garden.balcony.vines {
-    open = vine.joints.filter(joint => joint.has_seed())
-    if open.size < 4 { continue }
+    seeded = vine.joints.filter(joint => joint.has_seed())
+    if seeded.size < 4 { continue }
     trip = seconds / 2.5 + F64(vine.pot) * 0.37
     leg = trip.floor().to_int_clamped()
     flown = min((trip - trip.floor()) * 1.6, 1.0)
     wander = Point((trip * 9.0).cos() * 7.0, (trip * 13.0).sin() * 4.0)
-    at = open[leg % 4].at.blend(open[(leg + 1) % 4].at, flown).plus(wander)
+    at = seeded[leg % 4].at.blend(seeded[(leg + 1) % 4].at, flown).plus(wander)
     oval(pen, at.plus(Point(0.0, 1.4)), 1.2, 0.9 + 0.4 * (seconds * 50.0).sin(), "#ffffffd0")
     oval(pen, at, 1.8, 1.15, "#33281a")
     oval(pen, at, 0.7, 1.1, "#ffc928")

@@ -4,7 +4,9 @@ import ./support { Material, Support }
 import ./wall { Pot }
 
 const snap_distance = 5.0
-const shears_range = 9.0
+
+// The shears and Refit pick a support that's within this many centimeters.
+const picking_range = 9.0
 
 // Nobody can aim between two supports whose distances differ by less than this.
 const hairbreadth = 0.001
@@ -26,7 +28,7 @@ pub fn draft(material: Material, from: Point, to: Point, supports: Map<Int, Supp
 
 // The nearest support. Where several lie over each other it's the newest, which is drawn in front.
 pub fn support_at(at: Point, supports: Map<Int, Support>) -> Int? {
-  near = supports.keys().filter(id => supports[id].distance_to(at) <= shears_range)
+  near = supports.keys().filter(id => supports[id].distance_to(at) <= picking_range)
   least = try near.map(id => supports[id].distance_to(at)).min()
   near.filter(id => supports[id].distance_to(at) <= least + hairbreadth).max()
 }

@@ -86,11 +86,23 @@ pub fn Garden.new(luck: u32) -> Garden {
 pub fn Garden.with_head_start(luck: u32) -> Garden {
   claim result.balcony.vines.size == 6 and result.balcony.is_seedless()
 
+  // `Garden.new` puts the example supports by these vines.
+  examples = [2, 3]
+
+  // They wait a little over one circle, so that both have taken hold before they grow.
+  waiting_ticks = 200
+
+  // They then grow at about their own pace. A first year's vine climbs a segment in 17 to 20 ticks.
+  ticks_per_segment = 18
+
+  // By then they've passed the tops of their supports, but aren't yet long enough to droop.
+  total_ticks = 900
+
   var garden = Garden(luck)
-  while garden.clock < 900 {
+  while garden.clock < total_ticks {
     garden.sway()
-    if garden.clock < 200 or garden.clock % 18 != 0 { continue }
-    for index in [2, 3] {
+    if garden.clock < waiting_ticks or garden.clock % ticks_per_segment != 0 { continue }
+    for index in examples {
       growth.advance(edit garden.balcony, index, garden.clock, true)
     }
   }

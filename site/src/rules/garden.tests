@@ -141,6 +141,9 @@ test "the first screen shows both habits climbing, and no seed yet" {
   expect garden.is_untouched() and garden.seed_count() == 0
   expect garden.balcony.vines.filter(vine => vine.anchor() > 30).map(vine => Int(vine.pot))
     == [2, 3]
+  for vine in garden.balcony.vines[2..4] {
+    expect growth.activity(vine, garden.balcony.supports) == :searching
+  }
 }
 
 test "a full pot lasts three days" {
