@@ -1,7 +1,7 @@
 import json
 import test_tabs { css, wait }
 import ./helpers {
-  allowance, canvas, click_at, color_at, color_at_point, date, drag, move_to, open_as_saved,
+  advice, allowance, canvas, click_at, color_at, color_at_point, date, drag, move_to, open_as_saved,
   open_game, saved_garden,
 }
 import ./rules/garden { Garden, grow_days, tall, with_trellis }
@@ -18,7 +18,7 @@ test "the README's first day goes as it says, on a new balcony" {
   tab.pointer_down()
   move_to(tab, (44, 90))
   (red, green, _) = color_at(tab, (35, 38))
-  expect green > red + 40
+  expect green > red + 40 and advice(tab) == "Pole, 66 cm. It suits pots 1, 3 and 5."
   tab.pointer_up()
   expect allowance(tab) == "2 of 3 left today"
   wait(7s)

@@ -78,6 +78,8 @@ test "on any new balcony, the README's first pole turns pot 1's ring green, and 
     if tried.has((genes.reach, genes.grip)) { continue }
     tried.add((genes.reach, genes.grip))
     var garden = Garden.with_head_start(luck)
+    expect garden.balcony.vines.filter(vine => vine.genes.can_grip(pole)).map(vine => vine.pot + 1)
+      == [1, 3, 5]
 
     // The gardener may let go at any point of the tip's circle.
     for _ in 0..10 {
